@@ -1,0 +1,37 @@
+// Pump orders, and the stations that issue them.
+
+pub type Station = intake | reservoir | hilltop | harbor
+
+pub const station_count = 4
+
+pub type Action = start | stop
+
+// Only an Issuer can make one, which stands in for the station's signature.
+pub type Order {
+  pub readonly station: Station,
+  pub readonly number: Size,  // Each station counts from 0.
+  pub readonly action: Action,
+}
+
+pub Order is Shown {
+  fn text(self) -> Text { "{@station.name} #{@number} ({@action.name} pump)" }
+}
+
+// A number of orders for each station. Orders are handled in sequence, so this says which ones.
+pub type Counts = [Size; station_count]
+
+pub const no_orders: Counts = [0; station_count]
+
+// Numbers the stations' orders. No replica has one.
+pub type Issuer { pub readonly issued: Counts = no_orders }
+
+pub fn Issuer.new() -> Issuer { Issuer {} }
+
+// Each station starts and stops its pump in turn.
+pub fn Issuer.issue(edit self, station: Station) -> Order {
+  number = @issued[Int(station)]
+  @issued[Int(station)] += 1
+  Order { station, number, action: if number % 2 == 0 { :start } else { :stop } }
+}
+
+expect Station.all.size == station_count

@@ -1,0 +1,68 @@
+// The orders that one replica has heard of, and when it heard of each.
+import arrays
+import ./orders { Counts, Order, station_count }
+
+pub data Arrival { order: Order, at: Duration }
+
+// An order's index in its station's list is its number.
+pub type Pool { pub readonly arrivals: [List<Arrival>; station_count] }
+  claim every list in @arrivals { is_oldest_first(list) }
+
+spec fn is_oldest_first(arrivals: [Arrival]) -> Bool {
+  every later in 0..arrivals.size {
+    every earlier in 0..later { arrivals[earlier].at <= arrivals[later].at }
+  }
+}
+
+pub fn Pool.new() -> Pool { Pool { arrivals: [[], [], [], []] } }
+
+pub fn Pool.counts(self) -> Counts { arrays.map(@arrivals, list => list.size) }
+
+// Keeps an order if it's its station's next, and returns whether it was. One that comes early is
+// dropped, since no leader could propose it yet. It will be sent again with those that are missing.
+pub fn Pool.add(edit self, order: Order, now: Duration) -> Bool {
+  // Hearing of an order again doesn't restart its wait.
+  claim every station in 0..station_count {
+    (old @arrivals)[station].is_prefix_of(@arrivals[station])
+  }
+
+  edit list = @arrivals[Int(order.station)]
+  if order.number != list.size { return false }
+  if list.last() is some(last) and last.at > now { panic("a replica's clock never runs backward") }
+  list.push(Arrival { order, at: now })
+  true
+}
+
+// The orders that `known` doesn't count, in sequence for each station.
+pub fn Pool.beyond(self, known: Counts) -> List<Order> {
+  var orders = List<Order>()
+  for station, list in @arrivals {
+    for number in known[station]..list.size { orders.push(list[number].order) }
+  }
+
+  orders
+}
+
+// The order that has waited longest, among those that `served` doesn't count.
+pub fn Pool.oldest_waiting(self, served: Counts) -> Arrival? {
+  // No waiting order of any station is older, however many others have been served.
+  claim every station in 0..station_count {
+    every number in served[station]..@arrivals[station].size {
+      result is some(oldest) and oldest.at <= @arrivals[station][number].at
+    }
+  }
+
+  // The result is an order that's still waiting.
+  claim if result is some(oldest) {
+    any station in 0..station_count { @arrivals[station].get(served[station]) == oldest }
+  }
+
+  var oldest: Arrival? = none
+  for station, list in @arrivals {
+    first = list.get(served[station]) else continue
+    if oldest is some(earlier) and earlier.at <= first.at { continue }
+    oldest = first
+  }
+
+  oldest
+}

@@ -1,0 +1,24 @@
+import ./orders { Issuer, no_orders }
+
+test "an order is kept once, and only in sequence" {
+  var issuer = Issuer.new(), pool = Pool.new()
+  first = issuer.issue(:hilltop)
+  second = issuer.issue(:hilltop)
+  expect not pool.add(second, 1ms)
+  expect pool.add(first, 2ms) and pool.add(second, 3ms)
+  expect not pool.add(first, 4ms)
+  expect pool.counts() == [0, 0, 2, 0]
+  expect pool.beyond(no_orders) == [first, second]
+  expect pool.beyond([9, 9, 1, 9]) == [second]
+  expect pool.oldest_waiting(no_orders) == Arrival { order: first, at: 2ms }
+}
+
+test "serving other stations leaves the oldest order waiting" {
+  var issuer = Issuer.new(), pool = Pool.new()
+  neglected = issuer.issue(:harbor)
+  _ = pool.add(neglected, 1ms)
+  for at in 2..100 { _ = pool.add(issuer.issue(:intake), at * 1ms) }
+  expect pool.oldest_waiting([97, 0, 0, 0]) == Arrival { order: neglected, at: 1ms }
+  expect pool.oldest_waiting([97, 0, 0, 1])?.at == 99ms
+  expect pool.oldest_waiting([98, 0, 0, 1]) is none
+}
