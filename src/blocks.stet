@@ -1,0 +1,121 @@
+// Batches of orders, linked by their hashes. A block's id stands for the whole sequence of orders
+// up to it, so a vote for one block is a vote for all of their positions.
+import sha256
+import ./orders { Counts, Order, no_orders, station_count }
+
+pub data BlockId { height: Size, digest: [u8; 32] }
+
+// The empty block that every chain starts from.
+pub const genesis = BlockId { height: 0, digest: [0; 32] }
+
+pub type Block {
+  pub readonly id: BlockId,
+  pub readonly parent: BlockId,
+  pub readonly orders: Frozen<List<Order>>,
+}
+
+pub fn Block.new(parent: BlockId, take orders: List<Order>) -> Block {
+  var contents = copy parent.digest[..]
+  contents.put_be64(u64(parent.height))
+  for order in orders {
+    contents.extend([u8(Int(order.station)), u8(Int(order.action))])
+    contents.put_be64(u64(order.number))
+  }
+
+  id = BlockId { height: parent.height + 1, digest: sha256.sha256(contents) }
+  Block { id, parent, orders: Frozen.of(orders) }
+}
+
+// The counts once `orders` have followed `before`, or none if any is out of its station's sequence.
+fn counts_after(before: Counts, orders: [Order]) -> Counts? {
+  // No order is repeated, and none overtakes an earlier one from its station.
+  claim (result is not none) == every at, order in orders {
+    order.number == before[Int(order.station)] + count_from(Int(order.station), orders[..at])
+  }
+
+  claim if result is some(counts) {
+    every station in 0..station_count {
+      counts[station] == before[station] + count_from(station, orders)
+    }
+  }
+
+  var counts = before
+  for at, order in orders {
+    invariant every station in 0..station_count {
+      counts[station] == before[station] + count_from(station, orders[..at])
+    }
+
+    if order.number != counts[Int(order.station)] { return none }
+    counts[Int(order.station)] += 1
+  }
+
+  counts
+}
+
+spec fn count_from(station: Int, orders: [Order]) -> Int {
+  orders.count(order => Int(order.station) == station)
+}
+
+// `parent` and `jump` are indexes in the tree. The jumps reach further and further back, as in a
+// skew-binary list, so finding an ancestor takes a logarithmic number of steps.
+type Node { block: Block, counts: Counts, parent: Size, jump: Size }
+
+// The valid blocks that one replica holds, committed or not. It has every ancestor of each.
+pub type BlockTree { nodes: List<Node>, indexes: Map<BlockId, Size> }
+
+pub fn BlockTree.new() -> BlockTree {
+  block = Block { id: genesis, parent: genesis, orders: Frozen.of([]) }
+  BlockTree {
+    nodes: [Node { block, counts: no_orders, parent: 0, jump: 0 }],
+    indexes: Map.of_pairs([(genesis, 0)]),
+  }
+}
+
+pub fn BlockTree.has(self, id: BlockId) -> Bool { @indexes.has(id) }
+
+// Keeps a block if it's new, its parent is here, and it has orders that are all in sequence.
+// Returns whether it did.
+pub fn BlockTree.add(edit self, block: Block) -> Bool {
+  if @has(block.id) or block.orders.is_empty() { return false }
+  parent = @indexes.get(block.parent) else return false
+  counts = counts_after(@nodes[parent].counts, block.orders.value) else return false
+
+  near = @nodes[parent].jump
+  far = @nodes[near].jump
+  are_equal_jumps = @height_at(parent) - @height_at(near) == @height_at(near) - @height_at(far)
+  @indexes[block.id] = @nodes.size
+  @nodes.push(Node { block, counts, parent, jump: if are_equal_jumps { far } else { parent } })
+  true
+}
+
+// How many of each station's orders are in a block and its ancestors.
+pub fn BlockTree.counts(self, id: BlockId) -> Counts { @nodes[@index_of(id)].counts }
+
+// Whether `ancestor` is `id` itself or comes before it in its chain.
+pub fn BlockTree.extends(self, id: BlockId, ancestor: BlockId) -> Bool {
+  var at = @index_of(id)
+  while @height_at(at) > ancestor.height {
+    node = @nodes[at]
+    at = if @height_at(node.jump) >= ancestor.height { node.jump } else { node.parent }
+  }
+
+  @nodes[at].block.id == ancestor
+}
+
+// The blocks that lead to `id` and are higher than `above`, oldest first.
+pub fn BlockTree.chain(self, id: BlockId, above: Size) -> List<Block> {
+  var blocks = List<Block>(), at = @index_of(id)
+  while @height_at(at) > above {
+    blocks.push(@nodes[at].block)
+    at = @nodes[at].parent
+  }
+
+  blocks.reverse()
+  blocks
+}
+
+fn BlockTree.index_of(self, id: BlockId) -> Size {
+  @indexes.get(id) else panic("callers only ask about blocks that the tree has")
+}
+
+fn BlockTree.height_at(self, index: Size) -> Size { @nodes[index].block.id.height }

@@ -1,0 +1,46 @@
+import random
+import ./orders { Issuer, Station }
+
+test "a block needs its parent, and orders that are in sequence" {
+  var issuer = Issuer.new(), tree = BlockTree.new()
+  start = issuer.issue(:intake)
+  stop = issuer.issue(:intake)
+  first = Block.new(genesis, [start])
+  second = Block.new(first.id, [stop])
+  expect not tree.add(second)
+  expect not tree.add(Block.new(genesis, []))
+  expect not tree.add(Block.new(genesis, [stop, start]))
+  expect not tree.add(Block.new(genesis, [start, start]))
+  expect tree.add(first) and not tree.add(first)
+  expect not tree.add(Block.new(first.id, [start]))
+  expect tree.add(second)
+  expect tree.counts(second.id) == [2, 0, 0, 0]
+  expect tree.chain(second.id, above: 0).map(block => block.id) == [first.id, second.id]
+  expect tree.chain(second.id, above: 2).is_empty()
+}
+
+test "the same orders in other positions make another block" {
+  var issuer = Issuer.new()
+  one = issuer.issue(:intake)
+  other = issuer.issue(:harbor)
+  expect Block.new(genesis, [one, other]).id != Block.new(genesis, [other, one]).id
+}
+
+// Each block grows from one of the latest few, so the tree is deep and has forks.
+test "a block extends just those whose orders it starts with" (seed: u32) {
+  var rng = random.new(seed), tree = BlockTree.new()
+  var branches: List<(BlockId, Issuer, List<Order>)> = [(genesis, Issuer.new(), [])]
+  for _ in 0..60 {
+    (parent, earlier, orders) = branches[max(branches.size - 1 - rng.below(3), 0)]
+    var issuer = copy earlier
+    order = issuer.issue(Station.all[rng.below(2)])
+    block = Block.new(parent, [order])
+    if tree.add(block) { branches.push((block.id, issuer, orders + [order])) }
+  }
+
+  for (id, _, orders) in branches {
+    for (other, _, other_orders) in branches {
+      expect tree.extends(id, other) == (orders.first_items(other_orders.size) == other_orders)
+    }
+  }
+}
