@@ -62,6 +62,9 @@ type Node { block: Block, counts: Counts, parent: Size, jump: Size }
 
 // The valid blocks that one replica holds, committed or not. It has every ancestor of each.
 pub type BlockTree { nodes: List<Node>, indexes: Map<BlockId, Size> }
+  // Every link leads back toward genesis, which is first.
+  claim @nodes.size > 0 and @nodes[0].block.id == genesis and @nodes[0].jump == 0
+  claim every at in 1..@nodes.size { @nodes[at].parent < at and @nodes[at].jump < at }
 
 pub fn BlockTree.new() -> BlockTree {
   block = Block { id: genesis, parent: genesis, orders: Frozen.of([]) }
@@ -95,6 +98,8 @@ pub fn BlockTree.counts(self, id: BlockId) -> Counts { @nodes[@index_of(id)].cou
 pub fn BlockTree.extends(self, id: BlockId, ancestor: BlockId) -> Bool {
   var at = @index_of(id)
   while @height_at(at) > ancestor.height {
+    decreases at
+
     node = @nodes[at]
     at = if @height_at(node.jump) >= ancestor.height { node.jump } else { node.parent }
   }

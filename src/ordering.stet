@@ -1,0 +1,67 @@
+// Ordering under one leader: a proposal, two rounds of votes, and a commit.
+part of replica
+
+// Proposes every order that the leader's chain lacks. It doesn't wait for earlier blocks to be
+// committed, so a follower that holds back its votes can't make the leader look slow.
+fn Replica.propose(edit self) {
+  parent = @voter.tip() else genesis
+  orders = @pool.beyond(@tree.counts(parent))
+  if orders.is_empty() { return }
+  block = Block.new(parent, orders)
+  if not @tree.add(block) and not @tree.has(block.id) { panic("the pool is in sequence") }
+  @on_proposal(@key.sign(Proposal { view: @view(), block: block.id }))
+}
+
+fn Replica.on_proposal(edit self, proposal: Signed<Proposal>) {
+  prepared_height = max(@voter.tip()?.height else 0, @ledger.head().height)
+  if @voter.consider(proposal, @tree) is not :accepted { return }
+
+  // Passing it on means that a leader which serves one honest follower has served them all.
+  blocks = @tree.chain(proposal.statement.block, above: prepared_height)
+  @broadcast(:proposal(proposal, blocks))
+
+  // Every block gets a vote. Otherwise a leader could have each follower skip different blocks, so
+  // that none ever reached a quorum.
+  for block in blocks {
+    vote = @voter.prepare(block.id, @tree)
+    @broadcast(:prepare(vote))
+    @on_prepare(vote)
+  }
+}
+
+// Whether a vote could still help to commit something.
+fn Replica.is_open(self, view: View, block: BlockId) -> Bool {
+  view == @view() and block.height > @ledger.head().height
+}
+
+fn Replica.on_prepare(edit self, vote: Signed<Prepare>) {
+  Prepare { view, block } = vote.statement
+  if not @is_open(view, block) { return }
+  @term.prepares.add(vote)
+  prepared = @term.prepares.certificate(vote.statement) else return
+  has_voted = @term.commits.signers_of(Commit { view, block })[@id()]
+  if has_voted or not @tree.has(block) { return }
+  own = @voter.commit(prepared)
+  @broadcast(:commit(own))
+  @on_commit(own)
+}
+
+fn Replica.on_commit(edit self, vote: Signed<Commit>) {
+  Commit { view, block } = vote.statement
+  if not @is_open(view, block) { return }
+  @term.commits.add(vote)
+  if @term.commits.certificate(vote.statement) is some(decision) and @tree.has(block) {
+    @on_decision(decision)
+  }
+}
+
+fn Replica.on_decision(edit self, decision: Certificate<Commit>) {
+  height = decision.statement.block.height
+  if height <= @ledger.head().height { return }
+  @ledger.commit(decision, @tree)
+  @term.prepares.retain(vote => vote.block.height > height)
+  @term.commits.retain(vote => vote.block.height > height)
+
+  // This replica won't vote on these blocks again, so the others may need the outcome from it.
+  @broadcast(:decision(decision, []))
+}

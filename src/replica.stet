@@ -1,0 +1,96 @@
+// One honest replica. It uses no clock and no network: its caller tells it the time and what has
+// arrived, and it returns the messages to send.
+part ordering
+
+import ./blocks { Block, BlockId, BlockTree, genesis }
+import ./cluster { ReplicaId, View, leader_of, replica_count }
+import ./ledger { Ledger }
+import ./messages { Commit, Envelope, Message, Prepare, Proposal }
+import ./orders { Order }
+import ./pool { Pool }
+import ./signatures { Certificate, Signed, SigningKey, Tally }
+import ./voter { Verdict, Voter }
+
+pub type Replica {
+  key: SigningKey,
+  now: Duration = 0s,
+  pool: Pool = Pool.new(),
+  tree: BlockTree = BlockTree.new(),
+  voter: Voter,
+  term: Term = Term {},
+  pub readonly ledger: Ledger = Ledger.new(),
+  outbox: List<Envelope> = [],
+}
+  // Whatever a replica is sent, an order that it has committed keeps its position.
+  claim every method { (old @ledger.orders).is_prefix_of(@ledger.orders) }
+
+// What a replica keeps only as long as its view lasts.
+type Term { prepares: Tally<Prepare> = Tally.new(), commits: Tally<Commit> = Tally.new() }
+
+pub fn Replica.new(key: SigningKey) -> Replica { Replica { key, voter: Voter.new(key) } }
+
+pub fn Replica.id(self) -> ReplicaId { @key.owner }
+
+pub fn Replica.view(self) -> View { @voter.view }
+
+pub fn Replica.is_leader(self) -> Bool { leader_of(@view()) == @id() }
+
+// Takes an order from a station.
+pub fn Replica.submit(edit self, order: Order, now: Duration) -> List<Envelope> {
+  @now = now
+  @share([order])
+  replace(edit @outbox, [])
+}
+
+pub fn Replica.receive(edit self, message: Message, now: Duration) -> List<Envelope> {
+  @now = now
+  match message {
+    :orders(orders) => @share(orders)
+    :proposal(proposal, blocks) => if @obtain(proposal.statement.block, blocks) {
+      @on_proposal(proposal)
+    }
+    :prepare(vote) => @on_prepare(vote)
+    :commit(vote) => @on_commit(vote)
+    :decision(decision, blocks) => if @obtain(decision.statement.block, blocks) {
+      @on_decision(decision)
+    }
+  }
+
+  replace(edit @outbox, [])
+}
+
+// Call this once in each batch interval.
+pub fn Replica.tick(edit self, now: Duration) -> List<Envelope> {
+  @now = now
+  if @is_leader() { @propose() }
+  replace(edit @outbox, [])
+}
+
+// Keeps the orders that are new, and passes them on, so that the leader can't plead ignorance.
+fn Replica.share(edit self, orders: [Order]) {
+  var fresh = List<Order>()
+  for order in orders {
+    if @pool.add(order, @now) { fresh.push(order) }
+  }
+
+  if not fresh.is_empty() { @broadcast(:orders(fresh)) }
+}
+
+// Stores the blocks that came with a message, and returns whether the one that it names is here.
+fn Replica.obtain(edit self, wanted: BlockId, blocks: [Block]) -> Bool {
+  for block in blocks {
+    if @tree.add(block) { @share(block.orders.value) }
+  }
+
+  @tree.has(wanted)
+}
+
+fn Replica.send(edit self, to: ReplicaId, take message: Message) {
+  @outbox.push(Envelope { to, message })
+}
+
+fn Replica.broadcast(edit self, message: Message) {
+  for peer in 0..replica_count {
+    if peer != @id() { @send(peer, message) }
+  }
+}
