@@ -1,0 +1,50 @@
+import ./orders { Issuer }
+
+fn wait_of(length: Duration) -> Wait {
+  var issuer = Issuer.new()
+  Wait { order: issuer.issue(:intake), length }
+}
+
+test "nothing is fair until two peers have answered" {
+  var monitor = Monitor.new(1, :measured)
+  monitor.note_round_trip(0, 10ms)
+  expect monitor.report(0s).fair == unknown
+  monitor.note_round_trip(3, 12ms)
+  expect monitor.report(0s) == Report { round_trips: [10ms, 0ms, unknown, 12ms], fair: 44ms }
+}
+
+test "a slow ping counts until ten more have come back" {
+  var monitor = Monitor.new(1, :measured)
+  monitor.note_round_trip(0, 80ms)
+  for _ in 0..9 { monitor.note_round_trip(0, 10ms) }
+  expect monitor.report(0s).round_trips[0] == 80ms
+  monitor.note_round_trip(0, 10ms)
+  expect monitor.report(0s).round_trips[0] == 10ms
+}
+
+test "quick service doesn't hide a long wait for half a second" {
+  var monitor = Monitor.new(1, :measured)
+  monitor.note_wait(wait_of(90ms), 1s)
+  monitor.note_wait(wait_of(5ms), 1.4s)
+  expect monitor.report(1.5s).longest?.length == 90ms
+  expect monitor.report(1.6s).longest?.length == 5ms
+  expect monitor.report(2s).longest is none
+}
+
+test "a fixed timeout ignores the round trips" {
+  var monitor = Monitor.new(1, :fixed(1s))
+  for peer in [0, 2, 3] { monitor.note_round_trip(peer, 10ms) }
+  expect monitor.report(0s).fair == 1s
+}
+
+test "it takes three long waits to convict" {
+  var monitor = Monitor.new(1, :measured)
+  for id in 0..4 { monitor.hear(id, Report { fair: 40ms }) }
+  for id in [1, 2, 2, 2] {
+    monitor.hear(id, Report { fair: 40ms, longest: wait_of(1h) })
+  }
+
+  expect monitor.conviction() is none
+  monitor.hear(3, Report { fair: 40ms, longest: wait_of(41ms) })
+  expect monitor.conviction()?.turnaround() == 41ms
+}
