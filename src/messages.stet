@@ -1,18 +1,30 @@
 // What replicas say to each other. The network tells a replica who sent each message, so a
 // statement is signed only if it has to convince a third replica.
-import ./blocks { Block, BlockId }
+import ./blocks { Block, BlockId, genesis }
 import ./cluster { ReplicaId, View }
 import ./orders { Order }
 import ./signatures { Certificate, Signed }
 
-// The leader asks for the orders up to this block to be committed.
-pub data Proposal { view: View, block: BlockId }
+// The leader asks for the orders up to this block to be committed. After the first view, `basis`
+// has a quorum's handovers, which show where the leader had to start from.
+pub data Proposal { view: View, block: BlockId, basis: Frozen<List<Signed<Handover>>> }
 
 // The first round of votes: "I'll back nothing in this view that conflicts with this block."
 pub data Prepare { view: View, block: BlockId }
 
 // The second: "A quorum prepared this block, and I'll tell every later leader so."
 pub data Commit { view: View, block: BlockId }
+
+// A vote to replace the leader of this view.
+pub data Accusation { view: View }
+
+// Made on entering a view. The lock is the latest block that the signer saw a quorum prepare.
+pub data Handover { view: View, lock: Certificate<Prepare>? }
+
+// A replica with no lock is as good as locked on genesis.
+pub fn Handover.locked(self) -> Prepare {
+  @lock?.statement else Prepare { view: 0, block: genesis }
+}
 
 // A message that names a block also carries the blocks that the receiver is likely to lack.
 pub type Message =

@@ -9,7 +9,7 @@ fn Replica.propose(edit self) {
   if orders.is_empty() { return }
   block = Block.new(parent, orders)
   if not @tree.add(block) and not @tree.has(block.id) { panic("the pool is in sequence") }
-  @on_proposal(@key.sign(Proposal { view: @view(), block: block.id }))
+  @on_proposal(@key.sign(Proposal { view: @view(), block: block.id, basis: Frozen.of([]) }))
 }
 
 fn Replica.on_proposal(edit self, proposal: Signed<Proposal>) {
@@ -23,7 +23,7 @@ fn Replica.on_proposal(edit self, proposal: Signed<Proposal>) {
   // Every block gets a vote. Otherwise a leader could have each follower skip different blocks, so
   // that none ever reached a quorum.
   for block in blocks {
-    vote = @voter.prepare(block.id, @tree)
+    vote = @voter.prepare(block.id, @tree) else continue
     @broadcast(:prepare(vote))
     @on_prepare(vote)
   }

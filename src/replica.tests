@@ -32,7 +32,7 @@ test "a proposal that reaches one follower is committed, though the leader never
 test "a follower's proposal gets no votes" {
   var bench = Bench.new()
   block = Block.new(genesis, [bench.issuer.issue(:intake)])
-  proposal = issue_key(3).sign(Proposal { view: 0, block: block.id })
+  proposal = issue_key(3).sign(Proposal { view: 0, block: block.id, basis: Frozen.of([]) })
   bench.deliver(Post { from: 3, to: 1, message: :proposal(proposal, [block]) })
   expect not bench.in_flight.any(post => post.message is :prepare(_))
 }

@@ -2,31 +2,92 @@
 //
 // A voter prepares just one chain in a view. Any two quorums share an honest voter, so all the
 // blocks that a quorum prepares in that view are on one chain too.
-import ./blocks { BlockId, BlockTree }
-import ./cluster { View, leader_of }
-import ./messages { Commit, Prepare, Proposal }
+//
+// A voter locks a block before it votes to commit it, and hands its lock over to each later view.
+// So if a block is committed, any quorum's handovers include a lock on it or on a later one. A view
+// starts from the latest lock in such a quorum, and prepares only blocks that extend that one.
+import arrays
+import ./blocks { BlockId, BlockTree, genesis }
+import ./cluster { View, leader_of, quorum, replica_count }
+import ./messages { Accusation, Commit, Handover, Prepare, Proposal }
 import ./signatures { Certificate, Signed, SigningKey }
 
 pub type Voter {
   key: SigningKey,
   pub readonly view: View = 0,
-  // The highest that it has prepared in this view.
-  pub readonly accepted: Signed<Proposal>? = none,
+  pub readonly mandate: Certificate<Accusation>? = none,  // The votes that ended the last view.
+  pub readonly accepted: Signed<Proposal>? = none,        // The highest proposal of this view.
+  start: BlockId = genesis,                               // Where the accepted chain started from.
+  pub readonly lock: Certificate<Prepare>? = none,
 }
+  // A voter only leaves a leader whom a quorum has accused.
+  claim @view == if @mandate is some(votes) { votes.statement.view + 1 } else { 0 }
+  // It never goes back to an earlier view, or to an earlier lock.
+  claim every method { @view >= old @view }
+  claim every method {
+    if old @lock is some(earlier) { @is_locked_since(earlier.statement) }
+  }
 
 pub fn Voter.new(key: SigningKey) -> Voter { Voter { key } }
 
 pub fn Voter.tip(self) -> BlockId? { @accepted?.statement.block }
 
+fn is_later(one: Prepare, other: Prepare) -> Bool {
+  claim result
+    == (one.view > other.view or (one.view == other.view and one.block.height > other.block.height))
+
+  (one.view, one.block.height) > (other.view, other.block.height)
+}
+
+fn Voter.is_locked_since(self, prepared: Prepare) -> Bool {
+  @lock is some(lock) and not is_later(prepared, lock.statement)
+}
+
+// The latest lock in these handovers, or none unless they're a quorum's handovers to this view.
+pub fn latest_lock(view: View, basis: [Signed<Handover>]) -> Prepare? {
+  claim if result is some(latest) {
+    every handover in basis {
+      handover.statement.view == view and not is_later(handover.statement.locked(), latest)
+    }
+  }
+
+  claim if result is some(latest) {
+    any handover in basis { handover.statement.locked() == latest }
+  }
+
+  claim if result is not none {
+    range_list(0, replica_count).count(id => basis.any(handover => handover.signer == id)) >= quorum
+  }
+
+  signed: [Bool; replica_count] = arrays.filled_by(id => basis.any(one => one.signer == id))
+  if signed.count(has_signed => has_signed) < quorum { return none }
+  if basis.any(handover => handover.statement.view != view) { return none }
+
+  var latest = basis[0].statement.locked()
+  for handover in basis {
+    if is_later(handover.statement.locked(), latest) { latest = handover.statement.locked() }
+  }
+
+  latest
+}
+
+// The block that a view's leader has to build on, or none if `basis` doesn't settle that.
+pub fn starting_point(view: View, basis: [Signed<Handover>]) -> BlockId? {
+  if view == 0 { genesis } else { latest_lock(view, basis)?.block }
+}
+
 // `known` is part of the chain that was accepted already, and `fork` conflicts with that chain.
 pub type Verdict = accepted | known | fork | invalid
 
-// Accepts a proposal if it's the leader's, and carries on from the last one. The tree has its
-// block.
+// Accepts a proposal if it's the leader's, and extends both the view's starting point and the last
+// proposal. The tree has to have its block.
 pub fn Voter.consider(edit self, proposal: Signed<Proposal>, tree: BlockTree) -> Verdict {
   claim @accepted == if result is :accepted { proposal } else { old @accepted }
   claim if result is :accepted {
-    proposal.signer == leader_of(@view) and proposal.statement.view == @view
+    proposal.signer == leader_of(@view)
+      and proposal.statement.view == @view
+      and starting_point(@view, proposal.statement.basis.value) is some(start)
+      and tree.extends(proposal.statement.block, start)
   }
 
   claim if result is :accepted and (old self).tip() is some(tip) {
@@ -35,25 +96,45 @@ pub fn Voter.consider(edit self, proposal: Signed<Proposal>, tree: BlockTree) ->
 
   block = proposal.statement.block
   if proposal.statement.view != @view or proposal.signer != leader_of(@view) { return :invalid }
+  start = starting_point(@view, proposal.statement.basis.value) else return :invalid
+  if not tree.extends(block, start) { return :invalid }
   if @tip() is some(tip) {
     if tree.extends(tip, block) { return :known }
     if not tree.extends(block, tip) { return :fork }
+  } else {
+    @start = start
   }
 
   @accepted = proposal
   :accepted
 }
 
-// The first-round vote for a block of the accepted chain.
-pub fn Voter.prepare(self, block: BlockId, tree: BlockTree) -> Signed<Prepare> {
-  require @tip() is some(tip) and tree.extends(tip, block)
-
+// The first-round vote, if the block is on the accepted chain. A block below the view's starting
+// point gets none, since a new lock on it would outrank the old lock on a committed block above it.
+pub fn Voter.prepare(self, block: BlockId, tree: BlockTree) -> Signed<Prepare>? {
+  if block.height < @start.height or not tree.extends(try @tip(), block) { return none }
   @key.sign(Prepare { view: @view, block })
 }
 
 // The second-round vote for a block that a quorum has prepared.
-pub fn Voter.commit(self, prepared: Certificate<Prepare>) -> Signed<Commit> {
+pub fn Voter.commit(edit self, prepared: Certificate<Prepare>) -> Signed<Commit> {
   require prepared.statement.view == @view
 
+  claim result.statement == Commit { view: @view, block: prepared.statement.block }
+  claim @is_locked_since(prepared.statement)
+
+  if not @is_locked_since(prepared.statement) { @lock = prepared }
   @key.sign(Commit { view: @view, block: prepared.statement.block })
+}
+
+// Moves to the view after the one whose leader was voted out.
+pub fn Voter.enter(edit self, mandate: Certificate<Accusation>) -> Signed<Handover> {
+  require mandate.statement.view >= @view
+
+  claim result.statement == Handover { view: @view, lock: old @lock }
+
+  @view = mandate.statement.view + 1
+  @mandate = mandate
+  @accepted = none
+  @key.sign(Handover { view: @view, lock: @lock })
 }
