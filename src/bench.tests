@@ -33,7 +33,7 @@ pub fn Bench.order(edit self, station: Station, via: ReplicaId) -> ignorable Ord
 }
 
 pub fn Bench.deliver(edit self, post: Post) {
-  @post(post.to, @replicas[post.to].receive(post.message, @now))
+  @post(post.to, @replicas[post.to].receive(post.from, post.message, @now))
 }
 
 // Lets time pass, and loses each message for which `arrives` is false.

@@ -2,6 +2,7 @@
 // statement is signed only if it has to convince a third replica.
 import ./blocks { Block, BlockId, genesis }
 import ./cluster { ReplicaId, View }
+import ./monitor { Report }
 import ./orders { Order }
 import ./signatures { Certificate, Signed }
 
@@ -26,6 +27,9 @@ pub fn Handover.locked(self) -> Prepare {
   @lock?.statement else Prepare { view: 0, block: genesis }
 }
 
+// A pong returns the signed ping, so nobody can answer one before it has arrived.
+pub data Ping { sent_at: Duration }
+
 // A message that names a block also carries the blocks that the receiver is likely to lack.
 pub type Message =
   | orders(List<Order>)
@@ -33,5 +37,11 @@ pub type Message =
   | prepare(Signed<Prepare>)
   | commit(Signed<Commit>)
   | decision(Certificate<Commit>, List<Block>)
+  | ping(Signed<Ping>)
+  | pong(Signed<Ping>)
+  | report(View, Report)
+  | accusation(Signed<Accusation>)
+  | replacement(Certificate<Accusation>)
+  | handover(Signed<Handover>, List<Block>)
 
 pub data Envelope { to: ReplicaId, message: Message }

@@ -100,3 +100,9 @@ pub fn Monitor.conviction(self) -> Measurements? {
 
   if thresholds.falls_short(@latest.fair(), @latest.waits()) { @latest } else { none }
 }
+
+// A new leader doesn't answer for the last one's waits.
+pub fn Monitor.forget_waits(edit self) {
+  @waits.clear()
+  for edit report in @latest.reports { report.longest = none }
+}

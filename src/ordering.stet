@@ -4,17 +4,26 @@ part of replica
 // Proposes every order that the leader's chain lacks. It doesn't wait for earlier blocks to be
 // committed, so a follower that holds back its votes can't make the leader look slow.
 fn Replica.propose(edit self) {
-  parent = @voter.tip() else genesis
-  orders = @pool.beyond(@tree.counts(parent))
-  if orders.is_empty() { return }
-  block = Block.new(parent, orders)
-  if not @tree.add(block) and not @tree.has(block.id) { panic("the pool is in sequence") }
-  @on_proposal(@key.sign(Proposal { view: @view(), block: block.id, basis: Frozen.of([]) }))
+  basis = @voter.accepted?.statement.basis else Frozen.of(@term.handovers)
+  var tip = @voter.tip() else starting_point(@view(), basis.value) else return
+  orders = @pool.beyond(@tree.counts(tip))
+  if not orders.is_empty() {
+    block = Block.new(tip, orders)
+    if not @tree.add(block) and not @tree.has(block.id) { panic("the pool is in sequence") }
+    tip = block.id
+  }
+
+  // A new leader proposes even with no new orders, since those that it inherits may be uncommitted.
+  if @voter.tip() != tip {
+    @on_proposal(@key.sign(Proposal { view: @view(), block: tip, basis }))
+  }
 }
 
 fn Replica.on_proposal(edit self, proposal: Signed<Proposal>) {
   prepared_height = max(@voter.tip()?.height else 0, @ledger.head().height)
+  @note_oldest_wait()
   if @voter.consider(proposal, @tree) is not :accepted { return }
+  if @term.watched_since is none { @term.watched_since = @now }
 
   // Passing it on means that a leader which serves one honest follower has served them all.
   blocks = @tree.chain(proposal.statement.block, above: prepared_height)
@@ -58,6 +67,7 @@ fn Replica.on_commit(edit self, vote: Signed<Commit>) {
 fn Replica.on_decision(edit self, decision: Certificate<Commit>) {
   height = decision.statement.block.height
   if height <= @ledger.head().height { return }
+  @note_oldest_wait()
   @ledger.commit(decision, @tree)
   @term.prepares.retain(vote => vote.block.height > height)
   @term.commits.retain(vote => vote.block.height > height)

@@ -1,15 +1,23 @@
 // One honest replica. It uses no clock and no network: its caller tells it the time and what has
 // arrived, and it returns the messages to send.
-part ordering
+part ordering, watching, replacing
 
-import ./blocks { Block, BlockId, BlockTree, genesis }
-import ./cluster { ReplicaId, View, leader_of, replica_count }
+import arrays
+import ./blocks { Block, BlockId, BlockTree }
+import ./cluster { ReplicaId, View, leader_of, quorum, replica_count }
 import ./ledger { Ledger }
-import ./messages { Commit, Envelope, Message, Prepare, Proposal }
-import ./orders { Order }
+import ./messages { Accusation, Commit, Envelope, Handover, Message, Ping, Prepare, Proposal }
+import ./monitor { Measurements, Monitor, Policy, Report, Wait }
+import ./orders { Counts, Order, no_orders }
 import ./pool { Pool }
 import ./signatures { Certificate, Signed, SigningKey, Tally }
-import ./voter { Verdict, Voter }
+import ./voter { Voter, starting_point }
+
+// Pings and reports are sent this often.
+const heartbeat_interval = 100ms
+
+// Why and when a replica voted against a leader.
+pub data Charge { view: View, at: Duration, grounds: Measurements }
 
 pub type Replica {
   key: SigningKey,
@@ -17,7 +25,10 @@ pub type Replica {
   pool: Pool = Pool.new(),
   tree: BlockTree = BlockTree.new(),
   voter: Voter,
-  term: Term = Term {},
+  monitor: Monitor,
+  term: Term = Term { watched_since: 0s },
+  next_heartbeat: Duration = 0s,
+  pub readonly charges: List<Charge> = [],
   pub readonly ledger: Ledger = Ledger.new(),
   outbox: List<Envelope> = [],
 }
@@ -25,13 +36,24 @@ pub type Replica {
   claim every method { (old @ledger.orders).is_prefix_of(@ledger.orders) }
 
 // What a replica keeps only as long as its view lasts.
-type Term { prepares: Tally<Prepare> = Tally.new(), commits: Tally<Commit> = Tally.new() }
+type Term {
+  prepares: Tally<Prepare> = Tally.new(),
+  commits: Tally<Commit> = Tally.new(),
+  accusations: Tally<Accusation> = Tally.new(),
+  handovers: List<Signed<Handover>> = [],  // At most one from each replica.
+  watched_since: Duration? = none,         // When the leader was sent all that it needs to start.
+}
 
-pub fn Replica.new(key: SigningKey) -> Replica { Replica { key, voter: Voter.new(key) } }
+pub fn Replica.new(key: SigningKey, policy: Policy = :measured) -> Replica {
+  Replica { key, voter: Voter.new(key), monitor: Monitor.new(key.owner, policy) }
+}
 
 pub fn Replica.id(self) -> ReplicaId { @key.owner }
 
 pub fn Replica.view(self) -> View { @voter.view }
+
+// The votes that began this view.
+pub fn Replica.mandate(self) -> Certificate<Accusation>? { @voter.mandate }
 
 pub fn Replica.is_leader(self) -> Bool { leader_of(@view()) == @id() }
 
@@ -42,7 +64,12 @@ pub fn Replica.submit(edit self, order: Order, now: Duration) -> List<Envelope> 
   replace(edit @outbox, [])
 }
 
-pub fn Replica.receive(edit self, message: Message, now: Duration) -> List<Envelope> {
+pub fn Replica.receive(
+  edit self,
+  from: ReplicaId,
+  message: Message,
+  now: Duration,
+) -> List<Envelope> {
   @now = now
   match message {
     :orders(orders) => @share(orders)
@@ -54,6 +81,16 @@ pub fn Replica.receive(edit self, message: Message, now: Duration) -> List<Envel
     :decision(decision, blocks) => if @obtain(decision.statement.block, blocks) {
       @on_decision(decision)
     }
+    :ping(ping) => @send(from, :pong(ping))
+    :pong(ping) => if ping.signer == @id() {
+      @monitor.note_round_trip(from, now - ping.statement.sent_at)
+    }
+    :report(view, report) => @on_report(from, view, report)
+    :accusation(vote) => @on_accusation(vote)
+    :replacement(mandate) => @on_replacement(mandate)
+    :handover(handover, blocks) => if @obtain(handover.statement.locked().block, blocks) {
+      @on_handover(handover)
+    }
   }
 
   replace(edit @outbox, [])
@@ -63,6 +100,11 @@ pub fn Replica.receive(edit self, message: Message, now: Duration) -> List<Envel
 pub fn Replica.tick(edit self, now: Duration) -> List<Envelope> {
   @now = now
   if @is_leader() { @propose() }
+  if now >= @next_heartbeat {
+    @next_heartbeat = now + heartbeat_interval
+    @measure()
+  }
+
   replace(edit @outbox, [])
 }
 
@@ -83,6 +125,10 @@ fn Replica.obtain(edit self, wanted: BlockId, blocks: [Block]) -> Bool {
   }
 
   @tree.has(wanted)
+}
+
+fn Replica.uncommitted(self, block: BlockId) -> List<Block> {
+  @tree.chain(block, above: @ledger.head().height)
 }
 
 fn Replica.send(edit self, to: ReplicaId, take message: Message) {

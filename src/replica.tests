@@ -1,4 +1,5 @@
 import ./bench { Bench, Post }
+import ./blocks { genesis }
 import ./signatures { issue_key }
 
 test "an order that's handed to any replica is committed by all" {
@@ -35,4 +36,67 @@ test "a follower's proposal gets no votes" {
   proposal = issue_key(3).sign(Proposal { view: 0, block: block.id, basis: Frozen.of([]) })
   bench.deliver(Post { from: 3, to: 1, message: :proposal(proposal, [block]) })
   expect not bench.in_flight.any(post => post.message is :prepare(_))
+}
+
+fn Bench.views(self) -> List<Int> { @replicas.map(replica => replica.view()) }
+
+fn Post.is_proposal_from(self, id: ReplicaId) -> Bool {
+  @from == id and @message is :proposal(_, _)
+}
+
+test "a leader that answers pings but proposes nothing is replaced" {
+  var bench = Bench.new()
+  order = bench.order(:harbor, via: 2)
+  bench.run(300ms, post => not post.is_proposal_from(0))
+  expect bench.views() == [1, 1, 1, 1] and bench.all_committed([order])
+  expect bench.replicas[2].charges[0].grounds.reports[2].longest?.order == order
+}
+
+test "a leader with nothing to order stays" {
+  var bench = Bench.new()
+  bench.run(5s, post => not post.is_proposal_from(0))
+  expect bench.views() == [0, 0, 0, 0]
+}
+
+test "a successor that stalls is replaced in its turn" {
+  var bench = Bench.new()
+  order = bench.order(:harbor, via: 2)
+  bench.run(1s, post => not post.is_proposal_from(0) and not post.is_proposal_from(1))
+  expect bench.views() == [2, 2, 2, 2] and bench.all_committed([order])
+}
+
+test "one replica's accusations and invented timings remove nobody" {
+  var bench = Bench.new()
+  accusation = issue_key(3).sign(Accusation { view: 0 })
+  for _ in 0..50 {
+    order = bench.order(:harbor, via: 2)
+    lie = Report { fair: 0s, longest: Wait { order, length: 1h } }
+    for to in 0..3 {
+      bench.deliver(Post { from: 3, to, message: :report(0, lie) })
+      bench.deliver(Post { from: 3, to, message: :accusation(accusation) })
+    }
+
+    bench.run(50ms, post => post.from != 3)
+  }
+
+  expect bench.replicas[..3].all(replica => replica.view() == 0 and replica.charges.is_empty())
+  expect bench.committed(1).size == 50
+}
+
+test "an order that only one replica committed keeps its position under the next leader" {
+  var bench = Bench.new()
+  first = bench.order(:harbor, via: 0)
+  bench.run(10ms, post => post.to == 3 or post.message is not (:commit(_) | :decision(_, _)))
+  expect bench.committed(3) == [first] and bench.committed(1).is_empty()
+
+  // The others never hear of that commit. A leader that started afresh would put intake first.
+  second = bench.order(:intake, via: 1)
+  bench.run(1s, post => match post.message {
+    :proposal(_, _) => post.from != 0
+    :commit(vote) => vote.statement.view > 0
+    :decision(_, _) => false
+    else => true
+  })
+
+  expect bench.replicas[1].view() == 1 and bench.committed(1) == [first, second]
 }

@@ -1,0 +1,33 @@
+// Replacing a leader: three accusations end its view, and three handovers start the next.
+part of replica
+
+fn Replica.on_accusation(edit self, vote: Signed<Accusation>) {
+  if vote.statement.view != @view() { return }
+  @term.accusations.add(vote)
+  if @term.accusations.certificate(vote.statement) is some(mandate) { @on_replacement(mandate) }
+}
+
+fn Replica.on_replacement(edit self, mandate: Certificate<Accusation>) {
+  if mandate.statement.view < @view() { return }
+  handover = @voter.enter(mandate)
+  @term = Term {}
+  @monitor.forget_waits()
+  @broadcast(:replacement(mandate))
+  @broadcast(:handover(handover, @uncommitted(handover.statement.locked().block)))
+  @on_handover(handover)
+}
+
+fn Replica.on_handover(edit self, handover: Signed<Handover>) {
+  if handover.statement.view != @view() { return }
+  if @term.handovers.any(earlier => earlier.signer == handover.signer) { return }
+  @term.handovers.push(handover)
+  if @term.handovers.size < quorum or @term.watched_since is not none { return }
+
+  // The new leader's clock starts once this replica has sent it enough to begin, so it isn't blamed
+  // for a replica that's slow to hand over.
+  @term.watched_since = @now
+  if @is_leader() { return }
+  for held in copy @term.handovers {
+    @send(leader_of(@view()), :handover(held, @uncommitted(held.statement.locked().block)))
+  }
+}

@@ -1,0 +1,42 @@
+// Measuring the leader's turnaround, and voting against it when it falls short.
+part of replica
+
+fn Replica.measure(edit self) {
+  @broadcast(:ping(@key.sign(Ping { sent_at: @now })))
+  @note_oldest_wait()
+  report = @monitor.report(@now)
+  @broadcast(:report(@view(), report))
+  @on_report(@id(), @view(), report)
+}
+
+// The orders that no longer wait on the leader: those that are committed, or that it has proposed.
+fn Replica.served(self) -> Counts {
+  committed = @tree.counts(@ledger.head())
+  proposed = if @voter.tip() is some(tip) { @tree.counts(tip) } else { no_orders }
+  arrays.filled_by(station => max(committed[station], proposed[station]))
+}
+
+// This runs before anything that could serve an order, so that every wait is seen at its longest.
+fn Replica.note_oldest_wait(edit self) {
+  watched_since = @term.watched_since else return
+  oldest = @pool.oldest_waiting(@served()) else return
+  wait = Wait { order: oldest.order, length: @now - max(oldest.at, watched_since) }
+  @monitor.note_wait(wait, @now)
+}
+
+fn Replica.on_report(edit self, from: ReplicaId, view: View, report: Report) {
+  // Round trips hold in any view, but a wait is about one leader.
+  @monitor.hear(from, if view == @view() { report } else { Report { ..report, longest: none } })
+  if @monitor.conviction() is some(grounds) { @accuse(grounds) }
+}
+
+fn Replica.has_accused(self) -> Bool { @charges.last()?.view == @view() }
+
+// An accuser goes on voting for the leader's proposals until a quorum agrees with it.
+fn Replica.accuse(edit self, grounds: Measurements) {
+  if @has_accused() { return }
+  @charges.push(Charge { view: @view(), at: @now, grounds })
+  vote = @key.sign(Accusation { view: @view() })
+  @broadcast(:accusation(vote))
+  @on_accusation(vote)
+}
