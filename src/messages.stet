@@ -3,7 +3,7 @@
 import ./blocks { Block, BlockId, genesis }
 import ./cluster { ReplicaId, View }
 import ./monitor { Report }
-import ./orders { Order }
+import ./orders { Counts, Order }
 import ./signatures { Certificate, Signed }
 
 // The leader asks for the orders up to this block to be committed. After the first view, `basis`
@@ -43,5 +43,7 @@ pub type Message =
   | accusation(Signed<Accusation>)
   | replacement(Certificate<Accusation>)
   | handover(Signed<Handover>, List<Block>)
+  | known(Counts)  // The orders that the sender has, so that it can be sent any others.
+  | behind(Size)   // The sender lacks a block, and has committed those up to this height.
 
 pub data Envelope { to: ReplicaId, message: Message }

@@ -1,6 +1,6 @@
 // One honest replica. It uses no clock and no network: its caller tells it the time and what has
 // arrived, and it returns the messages to send.
-part ordering, watching, replacing
+part ordering, watching, replacing, repairing
 
 import arrays
 import ./blocks { Block, BlockId, BlockTree }
@@ -13,7 +13,7 @@ import ./pool { Pool }
 import ./signatures { Certificate, Signed, SigningKey, Tally }
 import ./voter { Voter, starting_point }
 
-// Pings and reports are sent this often.
+// Pings and reports are sent this often, and so is whatever may have been lost.
 const heartbeat_interval = 100ms
 
 // Why and when a replica voted against a leader.
@@ -28,6 +28,8 @@ pub type Replica {
   monitor: Monitor,
   term: Term = Term { watched_since: 0s },
   next_heartbeat: Duration = 0s,
+  // For blocks, since the last heartbeat.
+  has_asked: [Bool; replica_count] = [false; replica_count],
   pub readonly charges: List<Charge> = [],
   pub readonly ledger: Ledger = Ledger.new(),
   outbox: List<Envelope> = [],
@@ -73,12 +75,12 @@ pub fn Replica.receive(
   @now = now
   match message {
     :orders(orders) => @share(orders)
-    :proposal(proposal, blocks) => if @obtain(proposal.statement.block, blocks) {
+    :proposal(proposal, blocks) => if @obtain(from, proposal.statement.block, blocks) {
       @on_proposal(proposal)
     }
     :prepare(vote) => @on_prepare(vote)
     :commit(vote) => @on_commit(vote)
-    :decision(decision, blocks) => if @obtain(decision.statement.block, blocks) {
+    :decision(decision, blocks) => if @obtain(from, decision.statement.block, blocks) {
       @on_decision(decision)
     }
     :ping(ping) => @send(from, :pong(ping))
@@ -88,9 +90,11 @@ pub fn Replica.receive(
     :report(view, report) => @on_report(from, view, report)
     :accusation(vote) => @on_accusation(vote)
     :replacement(mandate) => @on_replacement(mandate)
-    :handover(handover, blocks) => if @obtain(handover.statement.locked().block, blocks) {
+    :handover(handover, blocks) => if @obtain(from, handover.statement.locked().block, blocks) {
       @on_handover(handover)
     }
+    :known(counts) => @on_known(from, counts)
+    :behind(height) => @on_behind(from, height)
   }
 
   replace(edit @outbox, [])
@@ -103,6 +107,7 @@ pub fn Replica.tick(edit self, now: Duration) -> List<Envelope> {
   if now >= @next_heartbeat {
     @next_heartbeat = now + heartbeat_interval
     @measure()
+    @repeat()
   }
 
   replace(edit @outbox, [])
@@ -119,12 +124,14 @@ fn Replica.share(edit self, orders: [Order]) {
 }
 
 // Stores the blocks that came with a message, and returns whether the one that it names is here.
-fn Replica.obtain(edit self, wanted: BlockId, blocks: [Block]) -> Bool {
+fn Replica.obtain(edit self, from: ReplicaId, wanted: BlockId, blocks: [Block]) -> Bool {
   for block in blocks {
     if @tree.add(block) { @share(block.orders.value) }
   }
 
-  @tree.has(wanted)
+  if @tree.has(wanted) { return true }
+  @ask_for_blocks(from)
+  false
 }
 
 fn Replica.uncommitted(self, block: BlockId) -> List<Block> {

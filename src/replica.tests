@@ -100,3 +100,30 @@ test "an order that only one replica committed keeps its position under the next
 
   expect bench.replicas[1].view() == 1 and bench.committed(1) == [first, second]
 }
+
+test "a replica that was cut off catches up with the orders and the new leader" {
+  var bench = Bench.new()
+  first = bench.order(:harbor, via: 2)
+  bench.run(500ms, post => not post.involves(0))
+  second = bench.order(:intake, via: 2)
+  third = bench.order(:hilltop, via: 0)
+  bench.run(500ms, post => not post.involves(0))
+  expect bench.views() == [0, 1, 1, 1] and bench.committed(0).is_empty()
+  bench.run(300ms, _ => true)
+  expect bench.views() == [1, 1, 1, 1] and bench.all_committed([first, second, third])
+}
+
+// With the leader gone, the other three need every one of each other's messages.
+test "a replacement recovers from a blackout that begins at any message" {
+  var bench = Bench.new(), delivered = 0
+  blackout_at = each(0..240)
+  order = bench.order(:harbor, via: 2)
+  bench.run(500ms, post => {
+    if post.involves(0) { return false }
+    delivered += 1
+    delivered <= blackout_at
+  })
+
+  bench.run(1s, post => not post.involves(0))
+  expect [1, 2, 3].all(id => bench.committed(id) == [order])
+}

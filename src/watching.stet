@@ -36,7 +36,12 @@ fn Replica.has_accused(self) -> Bool { @charges.last()?.view == @view() }
 fn Replica.accuse(edit self, grounds: Measurements) {
   if @has_accused() { return }
   @charges.push(Charge { view: @view(), at: @now, grounds })
-  vote = @key.sign(Accusation { view: @view() })
-  @broadcast(:accusation(vote))
-  @on_accusation(vote)
+  @broadcast(:accusation(@accusation()))
+  @on_accusation(@accusation())
+}
+
+fn Replica.accusation(self) -> Signed<Accusation> {
+  require @has_accused()
+
+  @key.sign(Accusation { view: @view() })
 }
