@@ -107,6 +107,18 @@ pub fn BlockTree.extends(self, id: BlockId, ancestor: BlockId) -> Bool {
   @nodes[at].block.id == ancestor
 }
 
+// The height of the last block that two chains have in common.
+pub fn BlockTree.fork_height(self, one: BlockId, other: BlockId) -> Size {
+  var at = @index_of(one)
+  while not @extends(other, @nodes[at].block.id) {
+    decreases at
+
+    at = @nodes[at].parent
+  }
+
+  @height_at(at)
+}
+
 // The blocks that lead to `id` and are higher than `above`, oldest first.
 pub fn BlockTree.chain(self, id: BlockId, above: Size) -> List<Block> {
   var blocks = List<Block>(), at = @index_of(id)

@@ -22,7 +22,9 @@ fn Replica.propose(edit self) {
 fn Replica.on_proposal(edit self, proposal: Signed<Proposal>) {
   prepared_height = max(@voter.tip()?.height else 0, @ledger.head().height)
   @note_oldest_wait()
-  if @voter.consider(proposal, @tree) is not :accepted { return }
+  verdict = @voter.consider(proposal, @tree)
+  if verdict is :fork { @expose_fork(proposal) }
+  if verdict is not :accepted { return }
   if @term.watched_since is none { @term.watched_since = @now }
 
   // Passing it on means that a leader which serves one honest follower has served them all.

@@ -7,7 +7,7 @@ fn Replica.repeat(edit self) {
   @broadcast(:known(@pool.counts()))
   if @voter.mandate is some(mandate) { @broadcast(:replacement(mandate)) }
   if @has_accused() { @broadcast(:accusation(@accusation())) }
-  for message in @block_messages(above: none) { @broadcast(message) }
+  for message in @block_messages(above: none) + @term.fork { @broadcast(message) }
 
   if @voter.tip() is some(tip) and @is_open(@view(), tip) {
     @broadcast(:prepare(@voter.prepare(tip, @tree) else panic("the tip is on the accepted chain")))

@@ -17,7 +17,9 @@ import ./voter { Voter, starting_point }
 const heartbeat_interval = 100ms
 
 // Why and when a replica voted against a leader.
-pub data Charge { view: View, at: Duration, grounds: Measurements }
+pub data Charge { view: View, at: Duration, offense: Offense, grounds: Measurements }
+
+pub type Offense = slow | forked
 
 pub type Replica {
   key: SigningKey,
@@ -41,6 +43,7 @@ pub type Replica {
 type Term {
   prepares: Tally<Prepare> = Tally.new(),
   commits: Tally<Commit> = Tally.new(),
+  fork: List<Message> = [],  // Two of the leader's proposals that conflict, if it has made any.
   accusations: Tally<Accusation> = Tally.new(),
   handovers: List<Signed<Handover>> = [],  // At most one from each replica.
   watched_since: Duration? = none,         // When the leader was sent all that it needs to start.

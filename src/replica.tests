@@ -127,3 +127,19 @@ test "a replacement recovers from a blackout that begins at any message" {
   bench.run(1s, post => not post.involves(0))
   expect [1, 2, 3].all(id => bench.committed(id) == [order])
 }
+
+// B and C commit their branch with the leader's help, so they have no use for D's. Unless D shows
+// them the fork, the leader holds the deciding vote from then on, and can be as slow as it likes.
+test "a leader that gives one follower a different chain is exposed and replaced" {
+  var bench = Bench.new()
+  rival = Block.new(genesis, [bench.issuer.issue(:intake)])
+  proposal = issue_key(0).sign(Proposal { view: 0, block: rival.id, basis: Frozen.of([]) })
+  bench.deliver(Post { from: 0, to: 3, message: :proposal(proposal, [rival]) })
+  order = bench.order(:harbor, via: 0)
+  bench.run(50ms, post => not post.involves(3))
+  expect bench.committed(1) == [order]
+
+  bench.run(500ms, post => post.from != 0)
+  expect bench.replicas[1..].all(replica => replica.charges[0].offense is :forked)
+  expect bench.views() == [1, 1, 1, 1] and bench.all_committed([order, rival.orders[0]])
+}

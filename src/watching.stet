@@ -27,15 +27,30 @@ fn Replica.note_oldest_wait(edit self) {
 fn Replica.on_report(edit self, from: ReplicaId, view: View, report: Report) {
   // Round trips hold in any view, but a wait is about one leader.
   @monitor.hear(from, if view == @view() { report } else { Report { ..report, longest: none } })
-  if @monitor.conviction() is some(grounds) { @accuse(grounds) }
+  if @monitor.conviction() is some(grounds) { @accuse(:slow, grounds) }
+}
+
+// Conflicting proposals could each be prompt and yet never be committed, so they convict the leader
+// by themselves. The others get both, each with its blocks back to the fork, to see for themselves.
+fn Replica.expose_fork(edit self, rival: Signed<Proposal>) {
+  if not @term.fork.is_empty() { return }
+  accepted = @voter.accepted else panic("a fork conflicts with an accepted proposal")
+  height = @tree.fork_height(accepted.statement.block, rival.statement.block)
+  for proposal in [accepted, rival] {
+    message = Message.proposal(proposal, @tree.chain(proposal.statement.block, above: height))
+    @broadcast(message)
+    @term.fork.push(message)
+  }
+
+  @accuse(:forked, @monitor.latest)
 }
 
 fn Replica.has_accused(self) -> Bool { @charges.last()?.view == @view() }
 
 // An accuser goes on voting for the leader's proposals until a quorum agrees with it.
-fn Replica.accuse(edit self, grounds: Measurements) {
+fn Replica.accuse(edit self, offense: Offense, grounds: Measurements) {
   if @has_accused() { return }
-  @charges.push(Charge { view: @view(), at: @now, grounds })
+  @charges.push(Charge { view: @view(), at: @now, offense, grounds })
   @broadcast(:accusation(@accusation()))
   @on_accusation(@accusation())
 }
