@@ -1,0 +1,69 @@
+// What an observer of all the honest replicas sees. It checks, as a run goes, that they agree.
+import ./cluster { ReplicaId, View, replica_count }
+import ./orders { Order, station_count }
+import ./replica { Charge, Replica }
+import ./signatures { Signers }
+
+// Two honest replicas committed different orders at one position. Only a bug can cause this.
+pub data Disagreement { replica: ReplicaId, position: Size }
+
+pub data Replacement {
+  view: View,  // The one that ended.
+  at: Duration,
+  voters: Signers,
+  committed_before: Size,
+}
+
+// How long one station's orders took, until an honest replica first committed each.
+pub data Service { issued_at: List<Duration> = [], delays: List<Duration> = [] }
+
+pub type History {
+  pub readonly orders: List<Order> = [],
+  pub readonly service: [Service; station_count] = [Service {}, Service {}, Service {}, Service {}],
+  pub readonly replacements: List<Replacement> = [],
+  pub readonly charges: List<(ReplicaId, Charge)> = [],  // In the order that they were made.
+  pub readonly ledger_sizes: [Size; replica_count] = [0; replica_count],
+  charges_seen: [Size; replica_count] = [0; replica_count],
+}
+
+pub fn History.new() -> History { History {} }
+
+pub fn History.issued_count(self) -> Int { @service.sum(service => service.issued_at.size) }
+
+pub fn History.note_issued(edit self, order: Order, now: Duration) {
+  @service[Int(order.station)].issued_at.push(now)
+}
+
+// Call this after each step that an honest replica takes.
+pub fn History.observe(edit self, replica: Replica, now: Duration) {
+  id = replica.id()
+  for charge in replica.charges[@charges_seen[id]..] { @charges.push((id, charge)) }
+  @charges_seen[id] = replica.charges.size
+
+  if replica.mandate() is some(votes) and votes.statement.view >= @replacements.size {
+    view = votes.statement.view
+    @replacements.push(Replacement {
+      view,
+      at: now,
+      voters: votes.signers,
+      committed_before: @orders.size,
+    })
+  }
+
+  @observe_ledger(id, replica.ledger.orders, now)
+}
+
+fn History.observe_ledger(edit self, id: ReplicaId, ledger: [Order], now: Duration) {
+  for position in @ledger_sizes[id]..ledger.size {
+    order = ledger[position]
+    if position == @orders.size {
+      @orders.push(order)
+      edit service = @service[Int(order.station)]
+      service.delays.push(now - service.issued_at[order.number])
+    } else if @orders[position] != order {
+      fail Disagreement { replica: id, position }
+    }
+  }
+
+  @ledger_sizes[id] = ledger.size
+}

@@ -1,0 +1,113 @@
+// Runs the stations, the replicas and the network in simulated time. A seed repeats a run exactly.
+import random
+import ./cluster { ReplicaId, replica_count }
+import ./history { History }
+import ./hosts { Host, Input }
+import ./monitor { Policy }
+import ./network { Conditions, Network }
+import ./orders { Issuer, Station }
+import ./replica { Replica }
+import ./signatures { issue_key }
+import ./thresholds { batch_interval }
+
+// After the stations stop, the replicas have this long to commit what's left.
+pub const grace_period = 60s
+
+pub type Interval = Duration where it > 0s, "has to be more than zero"
+
+pub data Scenario {
+  policy: Policy = :measured,
+  conditions: Conditions = Conditions {},
+  length: Duration = 10s,            // How long the stations issue orders.
+  order_interval: Interval = 100ms,  // The mean time between one station's orders.
+  seed: Int = 1,
+}
+
+type Event = issue(Station) | input(ReplicaId, Input)
+
+// Events that are due together happen in the order that they were scheduled.
+type Scheduled { at: Duration, serial: Int, event: Event }
+
+fn is_due_before(one: Scheduled, other: Scheduled) -> Bool {
+  (one.at, one.serial) < (other.at, other.serial)
+}
+
+type World {
+  scenario: Scenario,
+  hosts: List<Host>,
+  network: Network,
+  station_rng: random.Rng,  // Apart from the network's, so that every policy gets the same orders.
+  issuer: Issuer = Issuer.new(),
+  queue: Heap<Scheduled> = Heap(),
+  next_serial: Int = 0,
+  history: History = History.new(),
+}
+
+pub fn run(scenario: Scenario) -> History {
+  var world = World.new(scenario)
+  while world.queue.pop(is_due_before) is some(next) {
+    if next.at > scenario.length and world.is_settled() { break }
+    if next.at > scenario.length + grace_period { break }
+    match next.event {
+      :issue(station) => world.issue(station, next.at)
+      :input(id, input) => world.step(id, input, next.at)
+    }
+  }
+
+  world.history
+}
+
+fn World.new(scenario: Scenario) -> World {
+  var world = World {
+    scenario,
+    hosts: List.filled_by(
+      replica_count,
+      id => Host.new(Replica.new(issue_key(id), scenario.policy)),
+    ),
+    network: Network.new(scenario.conditions, random.stream(scenario.seed, 0)),
+    station_rng: random.stream(scenario.seed, 1),
+  }
+
+  // The replicas' timers are out of step, as real ones would be.
+  for id in 0..replica_count {
+    world.schedule(batch_interval * id / replica_count, :input(id, :tick))
+  }
+
+  for station in Station.all { world.schedule_order(station, 0s) }
+  world
+}
+
+fn World.schedule(edit self, at: Duration, take event: Event) {
+  @queue.push(Scheduled { at, serial: @next_serial, event }, is_due_before)
+  @next_serial += 1
+}
+
+fn World.schedule_order(edit self, station: Station, now: Duration) {
+  at = now + @station_rng.between(1, 2 * @scenario.order_interval.micros() - 1) * 1us
+  if at <= @scenario.length { @schedule(at, :issue(station)) }
+}
+
+// Each station is wired to two replicas, so at least one that's honest gets its orders.
+fn World.issue(edit self, station: Station, now: Duration) {
+  order = @issuer.issue(station)
+  @history.note_issued(order, now)
+  for offset in 0..2 {
+    @step((Int(station) + offset) % replica_count, :order(order), now)
+  }
+
+  @schedule_order(station, now)
+}
+
+fn World.step(edit self, id: ReplicaId, input: Input, now: Duration) {
+  if input is :tick { @schedule(now + batch_interval, :input(id, :tick)) }
+  for envelope in @hosts[id].handle(input, now) {
+    at = @network.arrival(id, envelope.to, now) else continue
+    @schedule(at, :input(envelope.to, :message(id, envelope.message)))
+  }
+
+  @history.observe(@hosts[id].replica, now)
+}
+
+fn World.is_settled(self) -> Bool {
+  @hosts.all(host => host.replica.ledger.orders.size == @history.issued_count())
+}
