@@ -1,17 +1,59 @@
-// The machines that run the replicas.
-import ./cluster { ReplicaId }
-import ./messages { Envelope, Message }
-import ./orders { Order }
+// The machines that run the replicas. A faulty one runs the honest rules too, but tampers with what
+// goes in and out, and signs what it likes with its own key.
+import ./cluster { ReplicaId, replica_count }
+import ./messages { Accusation, Envelope, Message }
+import ./monitor { Policy, Report, Wait }
+import ./orders { Order, Station }
 import ./replica { Replica }
+import ./signatures { SigningKey }
 
 pub type Input = tick | order(Order) | message(ReplicaId, Message)
 
-pub type Host { pub readonly replica: Replica }
+pub type Misconduct =
+  | stall(Duration)  // As leader, holds back its proposals and pongs, and lies about timings.
+  | favor(Station, Duration)  // As leader, holds back one station's orders.
+  | fork(Station)  // As leader, gives one follower a chain without this station's orders.
+  | frame  // As follower, accuses every leader, lies about timings and holds back its votes.
+  | crash
 
-pub fn Host.new(take replica: Replica) -> Host { Host { replica } }
+pub data Fault { replica: ReplicaId, misconduct: Misconduct, from: Duration }
+
+// The time that a liar makes up, whether as a wait or as a fair turnaround.
+const invented_time = 1h
+
+pub type Host {
+  pub readonly replica: Replica,
+  pub readonly fault: Fault?,
+  key: SigningKey,
+  twin: Replica? = none,                            // The copy that leads a fork's other branch.
+  held_inputs: Deque<(Duration, Input)> = Deque(),  // Each with the time to release it.
+  held_envelopes: Deque<(Duration, Envelope)> = Deque(),
+}
+
+pub fn Host.new(key: SigningKey, policy: Policy, fault: Fault?) -> Host {
+  Host { replica: Replica.new(key, policy), fault, key }
+}
 
 pub fn Host.handle(edit self, input: Input, now: Duration) -> List<Envelope> {
-  feed(edit @replica, input, now)
+  fault = @fault else return feed(edit @replica, input, now)
+  if now < fault.from { return feed(edit @replica, input, now) }
+  released = if input is :tick { @release(now) } else { [] }
+  is_leader = @replica.is_leader()
+  if not is_leader { @twin = none }
+
+  // A faulty leader won't hear of its own removal until it's a fact.
+  if is_leader and input is :message(_, :report(_, _) | :accusation(_) | :proposal(_, _)) {
+    return released
+  }
+
+  released + match fault.misconduct {
+    :stall(hold) if is_leader => @stall(hold, input, now)
+    :favor(victim, hold) if is_leader => @favor(victim, hold, input, now)
+    :fork(victim) if is_leader => @fork(victim, input, now)
+    :frame if not is_leader => @frame(input, now)
+    :crash => []
+    :stall(_) | :favor(_, _) | :fork(_) | :frame => feed(edit @replica, input, now)
+  }
 }
 
 fn feed(edit replica: Replica, input: Input, now: Duration) -> List<Envelope> {
@@ -20,4 +62,103 @@ fn feed(edit replica: Replica, input: Input, now: Duration) -> List<Envelope> {
     :order(order) => replica.submit(order, now)
     :message(from, message) => replica.receive(from, message, now)
   }
+}
+
+fn Host.release(edit self, now: Duration) -> List<Envelope> {
+  var envelopes = List<Envelope>()
+  while @held_inputs.first() is some((due, input)) and due <= now {
+    envelopes.append(feed(edit @replica, input, now))
+    _ = @held_inputs.pop_front()
+  }
+
+  while @held_envelopes.first() is some((due, envelope)) and due <= now {
+    envelopes.push(envelope)
+    _ = @held_envelopes.pop_front()
+  }
+
+  envelopes
+}
+
+fn Host.stall(edit self, hold: Duration, input: Input, now: Duration) -> List<Envelope> {
+  var envelopes = List<Envelope>()
+  for envelope in feed(edit @replica, input, now) {
+    match envelope.message {
+      :proposal(_, _) | :pong(_) => @held_envelopes.push_back((now + hold, envelope))
+      :report(view, report) => {
+        lie = Report { ..report, fair: invented_time, longest: none }
+        envelopes.push(Envelope { to: envelope.to, message: :report(view, lie) })
+      }
+      else => envelopes.push(envelope)
+    }
+  }
+
+  envelopes
+}
+
+fn Host.favor(
+  edit self,
+  victim: Station,
+  hold: Duration,
+  input: Input,
+  now: Duration,
+) -> List<Envelope> {
+  if only_orders(input, station => station == victim) is some(neglected) {
+    @held_inputs.push_back((now + hold, neglected))
+  }
+
+  feed_except(edit @replica, victim, input, now)
+}
+
+fn Host.fork(edit self, victim: Station, input: Input, now: Duration) -> List<Envelope> {
+  if @twin is none { @twin = @replica }
+  edit twin = @twin else panic("it was just set")
+  misled = (@key.owner + replica_count - 1) % replica_count
+  main_branch = feed(edit @replica, input, now).filter(envelope => envelope.to != misled)
+
+  // If the twin learned what had been committed, it would stop sending its own blocks.
+  if input is :message(_, :commit(_) | :decision(_, _)) { return main_branch }
+  main_branch + feed_except(edit twin, victim, input, now).filter(envelope => envelope.to == misled)
+}
+
+fn Host.frame(edit self, input: Input, now: Duration) -> List<Envelope> {
+  var envelopes = List<Envelope>()
+  for envelope in feed(edit @replica, input, now) {
+    to = envelope.to
+    match envelope.message {
+      :prepare(_) | :commit(_) => {}
+      :report(view, report) => {
+        longest = report.longest.map(wait => Wait { ..wait, length: invented_time })
+        envelopes.push(Envelope {
+          to,
+          message: :report(view, Report { ..report, fair: 0s, longest }),
+        })
+
+        envelopes.push(Envelope { to, message: :accusation(@key.sign(Accusation { view })) })
+      }
+      else => envelopes.push(envelope)
+    }
+  }
+
+  envelopes
+}
+
+// The input with just these stations' orders, or none if it has no such order.
+fn only_orders(input: Input, is_kept: fn(Station) -> Bool) -> Input? {
+  match input {
+    :order(order) if is_kept(order.station) => input
+    :message(from, :orders(orders)) if orders.any(order => is_kept(order.station)) =>
+      :message(from, :orders(orders.filter(order => is_kept(order.station))))
+    else => none
+  }
+}
+
+fn feed_except(
+  edit replica: Replica,
+  victim: Station,
+  input: Input,
+  now: Duration,
+) -> List<Envelope> {
+  if input is not (:order(_) | :message(_, :orders(_))) { return feed(edit replica, input, now) }
+  rest = only_orders(input, station => station != victim) else return []
+  feed(edit replica, rest, now)
 }

@@ -2,11 +2,10 @@
 import random
 import ./cluster { ReplicaId, replica_count }
 import ./history { History }
-import ./hosts { Host, Input }
+import ./hosts { Fault, Host, Input }
 import ./monitor { Policy }
 import ./network { Conditions, Network }
 import ./orders { Issuer, Station }
-import ./replica { Replica }
 import ./signatures { issue_key }
 import ./thresholds { batch_interval }
 
@@ -17,10 +16,15 @@ pub type Interval = Duration where it > 0s, "has to be more than zero"
 
 pub data Scenario {
   policy: Policy = :measured,
+  fault: Fault? = none,
   conditions: Conditions = Conditions {},
   length: Duration = 10s,            // How long the stations issue orders.
   order_interval: Interval = 100ms,  // The mean time between one station's orders.
   seed: Int = 1,
+}
+
+fn Scenario.fault_of(self, id: ReplicaId) -> Fault? {
+  if @fault?.replica == id { @fault } else { none }
 }
 
 type Event = issue(Station) | input(ReplicaId, Input)
@@ -62,7 +66,7 @@ fn World.new(scenario: Scenario) -> World {
     scenario,
     hosts: List.filled_by(
       replica_count,
-      id => Host.new(Replica.new(issue_key(id), scenario.policy)),
+      id => Host.new(issue_key(id), scenario.policy, scenario.fault_of(id)),
     ),
     network: Network.new(scenario.conditions, random.stream(scenario.seed, 0)),
     station_rng: random.stream(scenario.seed, 1),
@@ -105,9 +109,10 @@ fn World.step(edit self, id: ReplicaId, input: Input, now: Duration) {
     @schedule(at, :input(envelope.to, :message(id, envelope.message)))
   }
 
-  @history.observe(@hosts[id].replica, now)
+  if @hosts[id].fault is none { @history.observe(@hosts[id].replica, now) }
 }
 
 fn World.is_settled(self) -> Bool {
-  @hosts.all(host => host.replica.ledger.orders.size == @history.issued_count())
+  issued = @history.issued_count()
+  @hosts.all(host => host.fault is not none or host.replica.ledger.orders.size == issued)
 }

@@ -1,3 +1,5 @@
+import arrays
+import ./hosts { Misconduct }
 import ./network { Outage, Percent }
 
 // Every order was committed by each honest replica, once, and in its station's sequence.
@@ -49,4 +51,106 @@ test "a leader that's much further away than the rest gives way to a nearer one"
 test "a run ends even if nothing gets through" {
   history = run(Scenario { conditions: Conditions { loss: 100 }, length: 200ms })
   expect history.issued_count() > 0 and history.orders.is_empty()
+}
+
+fn scenario_with(misconduct: Misconduct, seed: Int, replica: ReplicaId = 0) -> Scenario {
+  Scenario { fault: Fault { replica, misconduct, from: 500ms }, length: 2s, seed }
+}
+
+fn slowest(history: History, station: Station) -> Duration {
+  history.service[Int(station)].delays.max() else panic("every station issues orders")
+}
+
+test "a stalling leader dodges a timeout, but not the measurements" (seed: u32) {
+  scenario = scenario_with(:stall(900ms), seed)
+  timed = run(Scenario { ..scenario, policy: :fixed(1s) })
+  expect timed.replacements.is_empty() and slowest(timed, :intake) > 900ms
+
+  measured = run(scenario)
+  expect measured.replacements.map(replacement => replacement.voters) == [[false, true, true, true]]
+  expect Station.all.all(station => slowest(measured, station) < 300ms)
+  expect_complete(measured, faulty: 0)
+}
+
+test "a stall of a tenth of a second is caught too" (seed: u32) {
+  expect run(scenario_with(:stall(100ms), seed)).replacements.size == 1
+}
+
+test "serving three stations quickly doesn't excuse neglecting the fourth" (
+  seed: u32,
+  victim: Station,
+) {
+  scenario = scenario_with(:favor(victim, 900ms), seed)
+  timed = run(Scenario { ..scenario, policy: :fixed(1s) })
+  expect timed.replacements.is_empty()
+  expect Station.all.all(station => (slowest(timed, station) > 50ms) == (station == victim))
+
+  measured = run(scenario)
+  expect measured.replacements.size == 1 and slowest(measured, victim) < 300ms
+  for (id, charge) in measured.charges {
+    expect charge.grounds.reports[id].longest?.order.station == victim
+  }
+
+  expect_complete(measured, faulty: 0)
+}
+
+test "a follower can't frame an honest leader" (seed: u32, delay: Millis, jitter: Percent) {
+  liar = each(1, 2, 3)
+  conditions = Conditions { delay: delay * 1ms, jitter }
+  history = run(Scenario { ..scenario_with(:frame, seed, liar), conditions })
+  expect history.charges.is_empty() and history.replacements.is_empty()
+  expect_complete(history, faulty: liar)
+}
+
+// Without the liar's votes, each commit has to wait for the distant replica.
+test "a follower can't get the leader blamed for a distant replica" (seed: u32) {
+  conditions = Conditions { extra_delays: [0s, 0s, 150ms, 0s] }
+  history = run(Scenario { ..scenario_with(:frame, seed, 3), conditions })
+  expect history.replacements.is_empty()
+  expect_complete(history, faulty: 3)
+}
+
+test "a successor isn't blamed for a distant replica's handover" (seed: u32) {
+  conditions = Conditions { extra_delays: [0s, 0s, 0s, 150ms] }
+  history = run(Scenario { ..scenario_with(:crash, seed), conditions })
+  expect history.replacements.size == 1
+  expect_complete(history, faulty: 0)
+}
+
+test "a leader that forks is replaced" (seed: u32) {
+  history = run(scenario_with(:fork(:harbor), seed))
+  expect history.replacements.size == 1
+  expect history.charges.all(((_, charge)) => charge.offense is :forked)
+  expect_complete(history, faulty: 0)
+}
+
+type Conduct = stall | favor | fork | frame | crash
+type Loss = Int where 0 <= it <= 40
+type Tenths = Int where 0 <= it <= 15
+type Outages = List<(ReplicaId, Tenths, Tenths)> where it.size <= 4
+
+test "every order is committed in one position, whatever the fault, loss and outages" (
+  seed: u32,
+  conduct: Conduct,
+  replica: ReplicaId,
+  distances: [Millis; replica_count],
+  loss: Loss,
+  cuts: Outages,
+) {
+  misconduct: Misconduct = match conduct {
+    :stall => :stall(1h)
+    :favor => :favor(:hilltop, 1h)
+    :fork => :fork(:hilltop)
+    :frame => :frame
+    :crash => :crash
+  }
+
+  outages = cuts.map(((id, start, length)) => {
+    Outage { replica: id, from: start * 100ms, until: (start + length) * 100ms }
+  })
+
+  extra_delays = arrays.map(distances, distance => distance * 1ms)
+  conditions = Conditions { extra_delays, jitter: 100, loss, outages }
+  history = run(Scenario { ..scenario_with(misconduct, seed, replica), conditions })
+  expect_complete(history, faulty: replica)
 }
