@@ -1,5 +1,6 @@
 // What an observer of all the honest replicas sees. It checks, as a run goes, that they agree.
 import ./cluster { ReplicaId, View, replica_count }
+import ./monitor { Measurements }
 import ./orders { Order, station_count }
 import ./replica { Charge, Replica }
 import ./signatures { Signers }
@@ -23,6 +24,7 @@ pub type History {
   pub readonly replacements: List<Replacement> = [],
   pub readonly charges: List<(ReplicaId, Charge)> = [],  // In the order that they were made.
   pub readonly ledger_sizes: [Size; replica_count] = [0; replica_count],
+  pub readonly last_measurements: (ReplicaId, Measurements)? = none,
   charges_seen: [Size; replica_count] = [0; replica_count],
 }
 
@@ -39,6 +41,7 @@ pub fn History.observe(edit self, replica: Replica, now: Duration) {
   id = replica.id()
   for charge in replica.charges[@charges_seen[id]..] { @charges.push((id, charge)) }
   @charges_seen[id] = replica.charges.size
+  @last_measurements = (id, replica.measurements())
 
   if replica.mandate() is some(votes) and votes.statement.view >= @replacements.size {
     view = votes.statement.view

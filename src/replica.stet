@@ -60,6 +60,8 @@ pub fn Replica.view(self) -> View { @voter.view }
 // The votes that began this view.
 pub fn Replica.mandate(self) -> Certificate<Accusation>? { @voter.mandate }
 
+pub fn Replica.measurements(self) -> Measurements { @monitor.latest }
+
 pub fn Replica.is_leader(self) -> Bool { leader_of(@view()) == @id() }
 
 // Takes an order from a station.

@@ -1,0 +1,157 @@
+// Puts a run into words and tables.
+import unicode
+import ./cluster { ReplicaId, View, leader_of, replica_count, replica_name }
+import ./history { History, Replacement, Service }
+import ./hosts { Fault }
+import ./monitor { Measurements }
+import ./orders { Station }
+import ./replica { Charge }
+import ./simulation { grace_period }
+import ./thresholds { unknown }
+
+// Describes a run, and compares it with one in which the replicas had only a fixed timeout.
+pub fn describe(fault: Fault?, measured: History, timed: History, timeout: Duration) -> Text {
+  var sections: List<Text> = [fault_line(fault)]
+  for replacement in measured.replacements {
+    sections.push(replacement_section(replacement, measured))
+  }
+
+  sections.push(closing_section(measured))
+  sections.push(service_section("With measured limits", measured))
+  sections.push(service_section("With only a timeout of {timeout}", timed))
+  sections.join("\n")
+}
+
+// Lists the committed orders by position, and where each replacement fell among them.
+pub fn ledger_listing(history: History) -> Text {
+  var lines = "Committed orders\n"
+  for position in 0..=history.orders.size {
+    for replacement in history.replacements {
+      if replacement.committed_before == position { lines.add("  ({succession(replacement)})\n") }
+    }
+
+    if history.orders.get(position) is some(order) { lines.add("  {position + 1}. {order}\n") }
+  }
+
+  lines
+}
+
+fn fault_line(fault: Fault?) -> Text {
+  Fault { replica, misconduct, from } = fault else return "All four replicas are honest.\n"
+  deed = match misconduct {
+    :stall(hold) => "holds back its proposals and pongs for {hold} while it leads"
+    :favor(victim, hold) => "holds back {victim.name}'s orders for {hold} while it leads"
+    :fork(victim) => "gives one follower a chain without {victim.name}'s orders while it leads"
+    :frame => "accuses every other leader, invents timings and holds back its votes"
+    :crash => "does nothing"
+  }
+
+  "From {moment(from)}, {replica_name(replica)} {deed}.\n"
+}
+
+fn leader_name(view: View) -> Str { replica_name(leader_of(view)) }
+
+fn succession(replacement: Replacement) -> Text {
+  "{leader_name(replacement.view + 1)} replaces {leader_name(replacement.view)}"
+}
+
+fn replacement_section(replacement: Replacement, history: History) -> Text {
+  committed = replacement.committed_before.with_noun("order", "orders")
+  var section =
+    "At {moment(replacement.at)}, {succession(replacement)}, with {committed} committed.\n"
+  charges = history.charges.filter(((id, charge)) => {
+    charge.view == replacement.view and replacement.voters[id]
+  })
+
+  for (id, charge) in charges { section.add(vote_line(id, charge)) }
+  for id in 0..replica_count {
+    if replacement.voters[id] and not charges.any(((voter, _)) => voter == id) {
+      section.add("  {replica_name(id)} voted too, but it's the faulty one.\n")
+    }
+  }
+
+  (first_voter, first_charge) = charges.first() else panic("a quorum has honest voters")
+  section + "\n" + measurements_table(first_voter, first_charge.grounds, "when it voted")
+}
+
+fn vote_line(id: ReplicaId, charge: Charge) -> Text {
+  reason = match charge.offense {
+    :slow => {
+      turnaround = milliseconds(charge.grounds.turnaround())
+      "the turnaround was {turnaround}, and the limit {milliseconds(charge.grounds.limit())}"
+    }
+    :forked => "the leader had signed two conflicting proposals"
+  }
+
+  "  {replica_name(id)} voted at {moment(charge.at)}: {reason}.\n"
+}
+
+fn closing_section(history: History) -> Text {
+  view = history.replacements.size
+  var section = "{leader_name(view)} leads to the end.\n"
+  charges = history.charges.filter(((_, charge)) => charge.view == view)
+  if not charges.is_empty() { section.add("  It takes three votes to remove a leader.\n") }
+  for (id, charge) in charges { section.add(vote_line(id, charge)) }
+  if history.replacements.is_empty() and history.last_measurements is some((id, measurements)) {
+    section.add("\n" + measurements_table(id, measurements, "at the end"))
+  }
+
+  section
+}
+
+fn measurements_table(holder: ReplicaId, measurements: Measurements, occasion: Str) -> Text {
+  var rows: List<List<Text>> = [
+    ["from", "ping A", "ping B", "ping C", "ping D", "fair", "longest wait", "for"],
+  ]
+
+  for id, report in measurements.reports {
+    var row: List<Text> = [replica_name(id)]
+    for peer, length in report.round_trips {
+      row.push(if peer == id { "-" } else { milliseconds(length) })
+    }
+
+    row.push(milliseconds(report.fair))
+    row.push(milliseconds(measurements.waits()[id]))
+    if report.longest is some(wait) { row.push("{wait.order}") }
+    rows.push(row)
+  }
+
+  "  The reports that {replica_name(holder)} held {occasion}:\n"
+    + indented(unicode.format_table(rows, [:left, :right, :right, :right, :right, :right, :right]))
+    + "  The limit is the second-highest fair turnaround: {milliseconds(measurements.limit())}.\n"
+    + "  The turnaround is the second-lowest wait: {milliseconds(measurements.turnaround())}.\n"
+}
+
+fn service_section(title: Str, history: History) -> Text {
+  var rows: List<List<Text>> = [["station", "issued", "committed", "mean delay", "worst delay"]]
+  for station in Station.all {
+    rows.push(service_row(station, history.service[Int(station)]))
+  }
+
+  replacements = history.replacements.size.with_noun("replacement", "replacements")
+  var section = "{title}: {replacements}\n"
+  section.add(indented(unicode.format_table(rows, [:left, :right, :right, :right, :right])))
+  left = history.issued_count() - history.orders.size
+  if left > 0 {
+    orders = left.with_noun("order was", "orders were")
+    section.add("  {orders} still uncommitted {grace_period} after the stations stopped.\n")
+  }
+
+  section
+}
+
+fn service_row(station: Station, service: Service) -> List<Text> {
+  counts: List<Text> = [station.name, "{service.issued_at.size}", "{service.delays.size}"]
+  worst = service.delays.max() else return counts + ["-", "-"]
+  var total = 0s
+  for delay in service.delays { total += delay }
+  counts + [milliseconds(total / service.delays.size), milliseconds(worst)]
+}
+
+fn indented(lines: Str) -> Text { lines.lines().map(line => "    {line}\n").join("") }
+
+fn milliseconds(length: Duration) -> Text {
+  if length == unknown { "unknown" } else { "{(length.float_seconds() * 1000.0).to_fixed(1)}ms" }
+}
+
+fn moment(at: Duration) -> Text { "{at.float_seconds().to_fixed(3)}s" }

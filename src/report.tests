@@ -1,0 +1,54 @@
+import ./monitor { Report, Wait }
+import ./orders { Issuer }
+import ./simulation { Scenario, run }
+
+test "the table shows each report, and the two figures that come from them" {
+  var issuer = Issuer.new()
+  order = issuer.issue(:harbor)
+  reports = [
+    Report {},
+    Report {
+      round_trips: [unknown, 0s, 11ms, 12ms],
+      fair: 44ms,
+      longest: Wait { order, length: 93ms },
+    },
+    Report {
+      round_trips: [unknown, 11ms, 0s, 13ms],
+      fair: 46ms,
+      longest: Wait { order, length: 91ms },
+    },
+    Report {
+      round_trips: [unknown, 12ms, 14ms, 0s],
+      fair: 48ms,
+      longest: Wait { order, length: 92ms },
+    },
+  ]
+
+  expect measurements_table(1, Measurements { reports }, "when it voted").lines() == [
+    "  The reports that B held when it voted:",
+    "    from   ping A   ping B   ping C   ping D     fair  longest wait  for",
+    "    A           -  unknown  unknown  unknown  unknown         0.0ms",
+    "    B     unknown        -   11.0ms   12.0ms   44.0ms        93.0ms  harbor #0 (start pump)",
+    "    C     unknown   11.0ms        -   13.0ms   46.0ms        91.0ms  harbor #0 (start pump)",
+    "    D     unknown   12.0ms   14.0ms        -   48.0ms        92.0ms  harbor #0 (start pump)",
+    "  The limit is the second-highest fair turnaround: 48.0ms.",
+    "  The turnaround is the second-lowest wait: 91.0ms.",
+  ]
+}
+
+test "a station's row has its mean and worst delays" {
+  service = Service { issued_at: [0s, 1s, 2s], delays: [10ms, 25ms] }
+  expect service_row(:intake, service) == ["intake", "3", "2", "17.5ms", "25.0ms"]
+  expect service_row(:intake, Service {}) == ["intake", "0", "0", "-", "-"]
+}
+
+test "the listing puts a replacement after the orders that were committed before it" {
+  history =
+    run(Scenario { fault: Fault { replica: 0, misconduct: :crash, from: 300ms }, length: 1s })
+  lines = ledger_listing(history)
+  before = history.replacements[0].committed_before
+  expect lines.contains(
+    "{before}. {history.orders[before - 1]}\n  (B replaces A)\n  {before + 1}. "
+  )
+  expect lines.lines().size == history.orders.size + 2
+}
