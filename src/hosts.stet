@@ -25,8 +25,9 @@ pub type Host {
   pub readonly replica: Replica,
   pub readonly fault: Fault?,
   key: SigningKey,
-  twin: Replica? = none,                            // The copy that leads a fork's other branch.
-  held_inputs: Deque<(Duration, Input)> = Deque(),  // Each with the time to release it.
+  twin: Replica? = none,  // The copy that leads a fork's other branch.
+  held_orders: Deque<(Duration, Order)> = Deque(),  // Each with the time to release it.
+  is_held: Set<Order> = Set(),  // The others keep resending these, and one copy is enough.
   held_envelopes: Deque<(Duration, Envelope)> = Deque(),
 }
 
@@ -66,9 +67,10 @@ fn feed(edit replica: Replica, input: Input, now: Duration) -> List<Envelope> {
 
 fn Host.release(edit self, now: Duration) -> List<Envelope> {
   var envelopes = List<Envelope>()
-  while @held_inputs.first() is some((due, input)) and due <= now {
-    envelopes.append(feed(edit @replica, input, now))
-    _ = @held_inputs.pop_front()
+  while @held_orders.first() is some((due, order)) and due <= now {
+    envelopes.append(@replica.submit(order, now))
+    _ = @is_held.swap_remove(order)
+    _ = @held_orders.pop_front()
   }
 
   while @held_envelopes.first() is some((due, envelope)) and due <= now {
@@ -102,8 +104,10 @@ fn Host.favor(
   input: Input,
   now: Duration,
 ) -> List<Envelope> {
-  if only_orders(input, station => station == victim) is some(neglected) {
-    @held_inputs.push_back((now + hold, neglected))
+  for order in orders_in(input) {
+    if order.station == victim and @is_held.add(order) {
+      @held_orders.push_back((now + hold, order))
+    }
   }
 
   feed_except(edit @replica, victim, input, now)
@@ -142,13 +146,11 @@ fn Host.frame(edit self, input: Input, now: Duration) -> List<Envelope> {
   envelopes
 }
 
-// The input with just these stations' orders, or none if it has no such order.
-fn only_orders(input: Input, is_kept: fn(Station) -> Bool) -> Input? {
+fn orders_in(input: Input) -> List<Order> {
   match input {
-    :order(order) if is_kept(order.station) => input
-    :message(from, :orders(orders)) if orders.any(order => is_kept(order.station)) =>
-      :message(from, :orders(orders.filter(order => is_kept(order.station))))
-    else => none
+    :order(order) => [order]
+    :message(_, :orders(orders)) => orders
+    else => []
   }
 }
 
@@ -158,7 +160,11 @@ fn feed_except(
   input: Input,
   now: Duration,
 ) -> List<Envelope> {
-  if input is not (:order(_) | :message(_, :orders(_))) { return feed(edit replica, input, now) }
-  rest = only_orders(input, station => station != victim) else return []
-  feed(edit replica, rest, now)
+  match input {
+    :order(order) if order.station == victim => []
+    :message(from, :orders(orders)) => {
+      replica.receive(from, :orders(orders.filter(order => order.station != victim)), now)
+    }
+    else => feed(edit replica, input, now)
+  }
 }
