@@ -1,11 +1,13 @@
 // The orders that one replica has heard of, and when it heard of each.
 import arrays
-import ./orders { Counts, Order, station_count }
+import ./orders { Counts, Order, Station, station_count }
 
 pub data Arrival { order: Order, at: Duration }
 
-// An order's index in its station's list is its number.
-pub type Pool { pub readonly arrivals: [List<Arrival>; station_count] }
+pub type Pool {
+  pub readonly arrivals: [List<Arrival>; station_count],  // By station, and then by number.
+  early: Map<(Station, Size), Order> = Map(),
+}
   claim every list in @arrivals { is_oldest_first(list) }
 
 spec fn is_oldest_first(arrivals: [Arrival]) -> Bool {
@@ -18,19 +20,26 @@ pub fn Pool.new() -> Pool { Pool { arrivals: [[], [], [], []] } }
 
 pub fn Pool.counts(self) -> Counts { arrays.map(@arrivals, list => list.size) }
 
-// Keeps an order if it's its station's next, and returns whether it was. One that comes early is
-// dropped, since no leader could propose it yet. It will be sent again with those that are missing.
-pub fn Pool.add(edit self, order: Order, now: Duration) -> Bool {
+// Keeps an order, and returns those that start to wait because of it. One that comes early only
+// starts when its station's earlier orders are here, since no leader could propose it before.
+pub fn Pool.add(edit self, order: Order, now: Duration) -> List<Order> {
   // Hearing of an order again doesn't restart its wait.
   claim every station in 0..station_count {
     (old @arrivals)[station].is_prefix_of(@arrivals[station])
   }
 
   edit list = @arrivals[Int(order.station)]
-  if order.number != list.size { return false }
+  if order.number < list.size { return [] }
   if list.last() is some(last) and last.at > now { panic("a replica's clock never runs backward") }
-  list.push(Arrival { order, at: now })
-  true
+  @early[(order.station, order.number)] = order
+
+  var started = List<Order>()
+  while @early.swap_remove((order.station, list.size)) is some(next) {
+    list.push(Arrival { order: next, at: now })
+    started.push(next)
+  }
+
+  started
 }
 
 // The orders that `known` doesn't count, in sequence for each station.

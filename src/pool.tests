@@ -1,12 +1,12 @@
 import ./orders { Issuer, no_orders }
 
-test "an order is kept once, and only in sequence" {
+test "an order starts to wait once, when those before it are here" {
   var issuer = Issuer.new(), pool = Pool.new()
   first = issuer.issue(:hilltop)
   second = issuer.issue(:hilltop)
-  expect not pool.add(second, 1ms)
-  expect pool.add(first, 2ms) and pool.add(second, 3ms)
-  expect not pool.add(first, 4ms)
+  expect pool.add(second, 1ms).is_empty() and pool.oldest_waiting(no_orders) is none
+  expect pool.add(first, 2ms) == [first, second]
+  expect pool.add(first, 3ms).is_empty() and pool.add(second, 4ms).is_empty()
   expect pool.counts() == [0, 0, 2, 0]
   expect pool.beyond(no_orders) == [first, second]
   expect pool.beyond([9, 9, 1, 9]) == [second]

@@ -121,10 +121,7 @@ pub fn Replica.tick(edit self, now: Duration) -> List<Envelope> {
 // Keeps the orders that are new, and passes them on, so that the leader can't plead ignorance.
 fn Replica.share(edit self, orders: [Order]) {
   var fresh = List<Order>()
-  for order in orders {
-    if @pool.add(order, @now) { fresh.push(order) }
-  }
-
+  for order in orders { fresh.append(@pool.add(order, @now)) }
   if not fresh.is_empty() { @broadcast(:orders(fresh)) }
 }
 

@@ -9,6 +9,13 @@ test "an order that's handed to any replica is committed by all" {
   expect bench.all_committed([order])
 }
 
+test "a station may hand its orders to different replicas" {
+  var bench = Bench.new()
+  orders: List<Order> = [bench.order(:harbor, via: 1), bench.order(:harbor, via: 2)]
+  bench.run(20ms, _ => true)
+  expect bench.all_committed(orders)
+}
+
 test "three replicas commit without the fourth" {
   var bench = Bench.new()
   order = bench.order(:harbor, via: 1)
