@@ -1,6 +1,7 @@
 // Four replicas on a bench, where a test decides the fate of each message. Delivery takes no time.
 import ./cluster { ReplicaId, replica_count }
 import ./messages { Envelope, Message }
+import ./monitor { Policy }
 import ./orders { Issuer, Order, Station }
 import ./replica { Replica }
 import ./signatures { issue_key }
@@ -15,8 +16,8 @@ pub data Bench {
   now: Duration = 0s,
 }
 
-pub fn Bench.new() -> Bench {
-  Bench { replicas: List.filled_by(replica_count, id => Replica.new(issue_key(id))) }
+pub fn Bench.new(policy: Policy = :measured) -> Bench {
+  Bench { replicas: List.filled_by(replica_count, id => Replica.new(issue_key(id), policy)) }
 }
 
 fn Bench.post(edit self, from: ReplicaId, envelopes: [Envelope]) {

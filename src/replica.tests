@@ -1,3 +1,4 @@
+import ./adversary { Adversary }
 import ./bench { Bench, Post }
 import ./blocks { genesis }
 import ./signatures { issue_key }
@@ -149,4 +150,21 @@ test "a leader that gives one follower a different chain is exposed and replaced
   bench.run(500ms, post => post.from != 0)
   expect bench.replicas[1..].all(replica => replica.charges[0].offense is :forked)
   expect bench.views() == [1, 1, 1, 1] and bench.all_committed([order, rival.orders[0]])
+}
+
+// The timeout is short, so that leaders change many times while blocks are half committed.
+test "no adversary can move a committed order, or stop the rest for good" (
+  seed: u32,
+  liar: ReplicaId,
+) {
+  var bench = Bench.new(:fixed(20ms)), adversary = Adversary.new(liar, seed)
+  for _ in 0..400 { adversary.play(edit bench) }
+  honest: List<ReplicaId> = List.filled_by(3, step => (liar + 1 + step) % 4)
+  earlier = honest.map(id => copy bench.committed(id))
+
+  bench.run(1s, post => not post.involves(liar))
+  all = bench.committed(honest[0])
+  expect all.size == bench.issuer.issued.sum() and Set.of(all).size == all.size
+  expect honest.all(id => bench.committed(id) == all)
+  expect earlier.all(orders => all.first_items(orders.size) == orders)
 }
