@@ -94,6 +94,10 @@ pub fn Voter.consider(edit self, proposal: Signed<Proposal>, tree: BlockTree) ->
     tree.extends(proposal.statement.block, tip)
   }
 
+  claim if result is :accepted and old @accepted is none {
+    starting_point(@view, proposal.statement.basis.value) == @start
+  }
+
   block = proposal.statement.block
   if proposal.statement.view != @view or proposal.signer != leader_of(@view) { return :invalid }
   start = starting_point(@view, proposal.statement.basis.value) else return :invalid
@@ -112,6 +116,13 @@ pub fn Voter.consider(edit self, proposal: Signed<Proposal>, tree: BlockTree) ->
 // The first-round vote, if the block is on the accepted chain. A block below the view's starting
 // point gets none, since a new lock on it would outrank the old lock on a committed block above it.
 pub fn Voter.prepare(self, block: BlockId, tree: BlockTree) -> Signed<Prepare>? {
+  claim if result is some(vote) {
+    vote.statement == Prepare { view: @view, block }
+      and block.height >= @start.height
+      and @tip() is some(tip)
+      and tree.extends(tip, block)
+  }
+
   if block.height < @start.height or not tree.extends(try @tip(), block) { return none }
   @key.sign(Prepare { view: @view, block })
 }
