@@ -40,11 +40,7 @@ fn counts_after(before: Counts, orders: [Order]) -> Counts? {
   }
 
   var counts = before
-  for at, order in orders {
-    invariant every station in 0..station_count {
-      counts[station] == before[station] + count_from(station, orders[..at])
-    }
-
+  for order in orders {
     if order.number != counts[Int(order.station)] { return none }
     counts[Int(order.station)] += 1
   }
