@@ -8,6 +8,10 @@ pub const quorum = 3
 
 pub type ReplicaId = Int where 0 <= it < replica_count
 
+pub fn per_replica<T>(value_for: fn(ReplicaId) -> T) -> [T; replica_count] {
+  [value_for(0), value_for(1), value_for(2), value_for(3)]
+}
+
 // A view is one leader's time in office. The first is 0, and each replacement adds 1.
 pub type View = Int where it >= 0
 

@@ -1,6 +1,5 @@
 // One replica's watch on the leader: its own measurements, and the latest from each of the others.
-import arrays
-import ./cluster { ReplicaId, replica_count }
+import ./cluster { ReplicaId, per_replica, replica_count }
 import ./orders { Order }
 import ./thresholds { PerReplica, unknown }
 
@@ -22,10 +21,10 @@ pub data Report {
 
 pub data Measurements { reports: [Report; replica_count] }
 
-pub fn Measurements.fair(self) -> PerReplica { arrays.map(@reports, report => report.fair) }
+pub fn Measurements.fair(self) -> PerReplica { per_replica(id => @reports[id].fair) }
 
 pub fn Measurements.waits(self) -> PerReplica {
-  arrays.map(@reports, report => report.longest?.length else 0s)
+  per_replica(id => @reports[id].longest?.length else 0s)
 }
 
 pub fn Measurements.limit(self) -> Duration { thresholds.limit(@fair()) }
@@ -44,7 +43,7 @@ pub type Monitor {
 }
 
 pub fn Monitor.new(id: ReplicaId, policy: Policy) -> Monitor {
-  Monitor { id, policy, pings: [Deque(), Deque(), Deque(), Deque()] }
+  Monitor { id, policy, pings: per_replica(_ => Deque<Duration>()) }
 }
 
 pub fn Monitor.note_round_trip(edit self, peer: ReplicaId, length: Duration) {
@@ -60,11 +59,10 @@ pub fn Monitor.report(edit self, now: Duration) -> Report {
     _ = @waits.pop_front()
   }
 
-  round_trips: PerReplica = arrays.filled_by(peer => @round_trip(peer))
+  round_trips = per_replica(peer => @round_trip(peer))
+  [_, next, across, previous] = per_replica(step => round_trips[(@id + step) % replica_count])
   fair = match @policy {
-    :measured => thresholds.fair_turnaround(
-      arrays.filled_by(step => round_trips[(@id + 1 + step) % replica_count])
-    )
+    :measured => thresholds.fair_turnaround([next, across, previous])
     :fixed(timeout) => timeout
   }
 
@@ -72,7 +70,7 @@ pub fn Monitor.report(edit self, now: Duration) -> Report {
   Report { round_trips, fair, longest: waits.max_by(wait => wait.length) }
 }
 
-fn Monitor.round_trip(self, peer: Int) -> Duration {
+fn Monitor.round_trip(self, peer: ReplicaId) -> Duration {
   if peer == @id { 0s } else { @pings[peer].map(length => length).max() else unknown }
 }
 

@@ -22,6 +22,10 @@ pub type Counts = [Size; station_count]
 
 pub const no_orders: Counts = [0; station_count]
 
+pub fn per_station(count_for: fn(Int) -> Size) -> Counts {
+  [count_for(0), count_for(1), count_for(2), count_for(3)]
+}
+
 // Numbers the stations' orders. No replica has one.
 pub type Issuer { pub readonly issued: Counts = no_orders }
 

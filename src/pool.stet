@@ -1,6 +1,5 @@
 // The orders that one replica has heard of, and when it heard of each.
-import arrays
-import ./orders { Counts, Order, Station, station_count }
+import ./orders { Counts, Order, Station, per_station, station_count }
 
 pub data Arrival { order: Order, at: Duration }
 
@@ -18,7 +17,7 @@ spec fn is_oldest_first(arrivals: [Arrival]) -> Bool {
 
 pub fn Pool.new() -> Pool { Pool { arrivals: [[], [], [], []] } }
 
-pub fn Pool.counts(self) -> Counts { arrays.map(@arrivals, list => list.size) }
+pub fn Pool.counts(self) -> Counts { per_station(station => @arrivals[station].size) }
 
 // Keeps an order, and returns those that start to wait because of it. One that comes early only
 // starts when its station's earlier orders are here, since no leader could propose it before.

@@ -2,13 +2,12 @@
 // arrived, and it returns the messages to send.
 part ordering, watching, replacing, repairing
 
-import arrays
 import ./blocks { Block, BlockId, BlockTree }
 import ./cluster { ReplicaId, View, leader_of, quorum, replica_count }
 import ./ledger { Ledger }
 import ./messages { Accusation, Commit, Envelope, Handover, Message, Ping, Prepare, Proposal }
 import ./monitor { Measurements, Monitor, Policy, Report, Wait }
-import ./orders { Counts, Order, no_orders }
+import ./orders { Counts, Order, no_orders, per_station }
 import ./pool { Pool }
 import ./signatures { Certificate, Signed, SigningKey, Tally }
 import ./voter { Voter, starting_point }

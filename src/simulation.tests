@@ -1,4 +1,4 @@
-import arrays
+import ./cluster { per_replica }
 import ./hosts { Misconduct }
 import ./network { Outage, Percent }
 
@@ -149,7 +149,7 @@ test "every order is committed in one position, whatever the fault, loss and out
     Outage { replica: id, from: start * 100ms, until: (start + length) * 100ms }
   })
 
-  extra_delays = arrays.map(distances, distance => distance * 1ms)
+  extra_delays = per_replica(id => distances[id] * 1ms)
   conditions = Conditions { extra_delays, jitter: 100, loss, outages }
   history = run(Scenario { ..scenario_with(misconduct, seed, replica), conditions })
   expect_complete(history, faulty: replica)

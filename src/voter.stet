@@ -6,9 +6,8 @@
 // A voter locks a block before it votes to commit it, and hands its lock over to each later view.
 // So if a block is committed, any quorum's handovers include a lock on it or on a later one. A view
 // starts from the latest lock in such a quorum, and prepares only blocks that extend that one.
-import arrays
 import ./blocks { BlockId, BlockTree, genesis }
-import ./cluster { View, leader_of, quorum, replica_count }
+import ./cluster { View, leader_of, per_replica, quorum, replica_count }
 import ./messages { Accusation, Commit, Handover, Prepare, Proposal }
 import ./signatures { Certificate, Signed, SigningKey }
 
@@ -59,7 +58,7 @@ pub fn latest_lock(view: View, basis: [Signed<Handover>]) -> Prepare? {
     range_list(0, replica_count).count(id => basis.any(handover => handover.signer == id)) >= quorum
   }
 
-  signed: [Bool; replica_count] = arrays.filled_by(id => basis.any(one => one.signer == id))
+  signed = per_replica(id => basis.any(one => one.signer == id))
   if signed.count(has_signed => has_signed) < quorum { return none }
   if basis.any(handover => handover.statement.view != view) { return none }
 

@@ -13,7 +13,7 @@ fn Replica.measure(edit self) {
 fn Replica.served(self) -> Counts {
   committed = @tree.counts(@ledger.head())
   proposed = if @voter.tip() is some(tip) { @tree.counts(tip) } else { no_orders }
-  arrays.filled_by(station => max(committed[station], proposed[station]))
+  per_station(station => max(committed[station], proposed[station]))
 }
 
 // This runs before anything that could serve an order, so that every wait is seen at its longest.
