@@ -68,7 +68,8 @@ that only a key's holder can make. A liar that floods the others to exhaust them
 ## What's only tested
 - That honest replicas all commit the same sequence. Tests try this against an adversary that votes
   for everything, forks, and loses, delays and replays messages. Every run checks it too.
-- Taking the measurements, working out which orders have been served, and acting on a conviction.
+- Taking the measurements, reading the figures out of reports, working out which orders have been
+  served, and acting on a conviction.
 - That a leader which stalls, favors, forks or crashes is replaced, and that a framed one isn't.
 - That every order is committed once, in its station's sequence, despite loss and outages.
 - The simulated network, the options and the printed report.

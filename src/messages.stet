@@ -24,6 +24,8 @@ pub data Handover { view: View, lock: Certificate<Prepare>? }
 
 // A replica with no lock is as good as locked on genesis.
 pub fn Handover.locked(self) -> Prepare {
+  claim if @lock is some(lock) { result == lock.statement }
+
   @lock?.statement else Prepare { view: 0, block: genesis }
 }
 

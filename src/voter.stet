@@ -72,6 +72,8 @@ pub fn latest_lock(view: View, basis: [Signed<Handover>]) -> Prepare? {
 
 // The block that a view's leader has to build on, or none if `basis` doesn't settle that.
 pub fn starting_point(view: View, basis: [Signed<Handover>]) -> BlockId? {
+  claim if view > 0 and result is some(start) { latest_lock(view, basis)?.block == start }
+
   if view == 0 { genesis } else { latest_lock(view, basis)?.block }
 }
 
