@@ -1,7 +1,7 @@
 import ./blocks { Block }
-import ./cluster { ReplicaId }
 import ./orders { Issuer }
-import ./signatures { Tally, issue_key }
+import ./samples { certify, handover, proposal }
+import ./signatures { issue_key }
 
 // `second` follows `first`, and so does `rival`.
 data Forest { tree: BlockTree, first: BlockId, second: BlockId, rival: BlockId }
@@ -13,20 +13,6 @@ fn Forest.new() -> Forest {
   rival = Block.new(first.id, [issuer.issue(:harbor)])
   for block in [first, second, rival] { expect tree.add(block) }
   Forest { tree, first: first.id, second: second.id, rival: rival.id }
-}
-
-fn certify<T: Key + Copy + Owned>(statement: T) -> Certificate<T> {
-  var tally = Tally<T>.new()
-  for id in 0..3 { tally.add(issue_key(id).sign(statement)) }
-  tally.certificate(statement) else panic("three have signed")
-}
-
-fn handover(signer: ReplicaId, view: View, lock: Prepare? = none) -> Signed<Handover> {
-  issue_key(signer).sign(Handover { view, lock: lock.map(prepared => certify(prepared)) })
-}
-
-fn proposal(view: View, block: BlockId, basis: [Signed<Handover>] = []) -> Signed<Proposal> {
-  issue_key(leader_of(view)).sign(Proposal { view, block, basis: Frozen.of(copy basis) })
 }
 
 test "a voter follows one chain in a view" {

@@ -1,0 +1,19 @@
+// Signed statements for tests, made with whichever keys they need.
+import ./blocks { BlockId }
+import ./cluster { ReplicaId, View, leader_of }
+import ./messages { Handover, Prepare, Proposal }
+import ./signatures { Certificate, Signed, Tally, issue_key }
+
+pub fn certify<T: Key + Copy + Owned>(statement: T) -> Certificate<T> {
+  var tally = Tally<T>.new()
+  for id in 0..3 { tally.add(issue_key(id).sign(statement)) }
+  tally.certificate(statement) else panic("three have signed")
+}
+
+pub fn handover(signer: ReplicaId, view: View, lock: Prepare? = none) -> Signed<Handover> {
+  issue_key(signer).sign(Handover { view, lock: lock.map(prepared => certify(prepared)) })
+}
+
+pub fn proposal(view: View, block: BlockId, basis: [Signed<Handover>] = []) -> Signed<Proposal> {
+  issue_key(leader_of(view)).sign(Proposal { view, block, basis: Frozen.of(copy basis) })
+}
