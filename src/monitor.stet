@@ -1,7 +1,7 @@
 // One replica's watch on the leader: its own measurements, and the latest from each of the others.
 import ./cluster { ReplicaId, per_replica, replica_count }
 import ./orders { Order }
-import ./thresholds { PerReplica, unknown }
+import ./thresholds { PerReplica, turnaround_for, unknown }
 
 // A round trip is the slowest of this many pings.
 const pings_remembered = 10
@@ -21,9 +21,18 @@ pub data Report {
 
 pub data Measurements { reports: [Report; replica_count] }
 
-pub fn Measurements.fair(self) -> PerReplica { per_replica(id => @reports[id].fair) }
+pub fn Measurements.fair(self) -> PerReplica {
+  // Each replica has one figure, and it's the one in its own report.
+  claim every id in 0..replica_count { result[id] == @reports[id].fair }
+
+  per_replica(id => @reports[id].fair)
+}
 
 pub fn Measurements.waits(self) -> PerReplica {
+  claim every id in 0..replica_count {
+    result[id] == if @reports[id].longest is some(wait) { wait.length } else { 0s }
+  }
+
   per_replica(id => @reports[id].longest?.length else 0s)
 }
 
@@ -37,8 +46,8 @@ pub type Policy = measured | fixed(Duration)
 pub type Monitor {
   id: ReplicaId,
   policy: Policy,
-  pings: [Deque<Duration>; replica_count],
-  waits: Deque<(Duration, Wait)> = Deque(),  // With the time that each was noted.
+  pub readonly pings: [Deque<Duration>; replica_count],
+  pub readonly waits: Deque<(Duration, Wait)> = Deque(),  // With the time that each was noted.
   pub readonly latest: Measurements = Measurements { reports: [Report {}; replica_count] },
 }
 
@@ -47,14 +56,45 @@ pub fn Monitor.new(id: ReplicaId, policy: Policy) -> Monitor {
 }
 
 pub fn Monitor.note_round_trip(edit self, peer: ReplicaId, length: Duration) {
+  // A peer's pongs only time that peer.
+  claim every other in 0..replica_count {
+    other == peer or identical(@pings[other], (old @pings)[other])
+  }
+
+  claim @pings[peer].last() == length
+
   @pings[peer].push_back(length)
   if @pings[peer].size > pings_remembered { _ = @pings[peer].pop_front() }
 }
 
-pub fn Monitor.note_wait(edit self, wait: Wait, now: Duration) { @waits.push_back((now, wait)) }
+pub fn Monitor.note_wait(edit self, wait: Wait, now: Duration) {
+  claim @waits.items() == (old @waits).items() + [(now, wait)]
+
+  @waits.push_back((now, wait))
+}
 
 // Sums up this replica's own measurements.
 pub fn Monitor.report(edit self, now: Duration) -> Report {
+  spec noted = (old @waits).items()
+
+  // Shorter waits never hide one that was noted in the last half second, now or in a later report.
+  claim every entry in noted {
+    if now - entry.0 <= 500ms {
+      @waits.items().has(entry) and result.longest is some(wait) and wait.length >= entry.1.length
+    }
+  }
+
+  // It makes no wait up.
+  claim every entry in @waits.items() { noted.has(entry) }
+  claim if result.longest is some(wait) {
+    any entry in @waits.items() { entry.1 == wait }
+  }
+
+  // Whichever peer times its pongs to mislead, the fair turnaround lies between the other two's.
+  claim every liar in 0..replica_count {
+    if @policy is :measured and liar != @id { @is_between_peers(result.fair, liar) }
+  }
+
   while @waits.first() is some((noted_at, _)) and now - noted_at > wait_memory {
     _ = @waits.pop_front()
   }
@@ -70,7 +110,26 @@ pub fn Monitor.report(edit self, now: Duration) -> Report {
   Report { round_trips, fair, longest: waits.max_by(wait => wait.length) }
 }
 
+spec fn Monitor.is_between_peers(self, fair: Duration, liar: Int) -> Bool {
+  (any peer in 0..replica_count {
+    peer != @id and peer != liar and turnaround_for(@round_trip(peer)) <= fair
+  })
+    and (any peer in 0..replica_count {
+      peer != @id and peer != liar and turnaround_for(@round_trip(peer)) >= fair
+    })
+}
+
 fn Monitor.round_trip(self, peer: ReplicaId) -> Duration {
+  // It's the slowest of that peer's own pongs.
+  claim if peer != @id {
+    lengths = @pings[peer].items()
+    if lengths.is_empty() {
+      result == unknown
+    } else {
+      lengths.has(result) and every length in lengths { length <= result }
+    }
+  }
+
   if peer == @id { 0s } else { @pings[peer].map(length => length).max() else unknown }
 }
 
@@ -85,6 +144,8 @@ pub fn Monitor.hear(edit self, from: ReplicaId, report: Report) {
 
 // Returns the measurements if they show that the leader falls short.
 pub fn Monitor.conviction(self) -> Measurements? {
+  claim if result is some(grounds) { grounds == @latest }
+
   // One replica's invented timings can neither convict a leader nor save one.
   claim every liar in 0..replica_count {
     if result is not none {
@@ -101,6 +162,11 @@ pub fn Monitor.conviction(self) -> Measurements? {
 
 // A new leader doesn't answer for the last one's waits.
 pub fn Monitor.forget_waits(edit self) {
+  claim @waits.is_empty()
+  claim every id in 0..replica_count {
+    @latest.reports[id] == Report { ..(old @latest).reports[id], longest: none }
+  }
+
   @waits.clear()
   for edit report in @latest.reports { report.longest = none }
 }

@@ -22,7 +22,7 @@ fn second_lowest(times: PerReplica) -> Duration {
 
 // An order has to reach the leader, wait for the next batch and come back as a proposal. That takes
 // a round trip and a batch interval, and both are doubled to allow for jitter.
-fn turnaround_for(round_trip: Duration) -> Duration { (round_trip + batch_interval) * 2 }
+pub fn turnaround_for(round_trip: Duration) -> Duration { (round_trip + batch_interval) * 2 }
 
 // The turnaround that an honest leader should manage, going by one replica's round trips to its
 // three peers. It uses the middle one.
