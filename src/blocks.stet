@@ -1,6 +1,7 @@
 // Batches of orders, linked by their hashes. A block's id stands for the whole sequence of orders
 // up to it, so a vote for one block is a vote for all of their positions.
 import sha256
+import ./chains { leads_to, passes_through }
 import ./orders { Counts, Order, no_orders, station_count }
 
 pub data BlockId { height: Size, digest: [u8; 32] }
@@ -13,6 +14,7 @@ pub type Block {
   pub readonly parent: BlockId,
   pub readonly orders: Frozen<List<Order>>,
 }
+  claim @id == genesis or @id.height == @parent.height + 1
 
 pub fn Block.new(parent: BlockId, take orders: List<Order>) -> Block {
   var contents = copy parent.digest[..]
@@ -54,27 +56,63 @@ spec fn count_from(station: Int, orders: [Order]) -> Int {
 
 // `parent` and `jump` are indexes in the tree. The jumps reach further and further back, as in a
 // skew-binary list, so finding an ancestor takes a logarithmic number of steps.
-type Node { block: Block, counts: Counts, parent: Size, jump: Size }
+type Node {
+  block: Block,
+  counts: Counts,
+  parent: Size,
+  jump: Size,
+  lineage: ProofOnly<List<Block>>,
+}
+  claim leads_to(@lineage, @block.id)
+  claim @lineage.size == 0 or @lineage[@lineage.size - 1] == @block
 
 // The valid blocks that one replica holds, committed or not. It has every ancestor of each.
 pub type BlockTree { nodes: List<Node>, indexes: Map<BlockId, Size> }
   // Every link leads back toward genesis, which is first.
   claim @nodes.size > 0 and @nodes[0].block.id == genesis and @nodes[0].jump == 0
   claim every at in 1..@nodes.size { @nodes[at].parent < at and @nodes[at].jump < at }
+  // Both links stay on the node's own chain.
+  claim every at in 1..@nodes.size {
+    node = @nodes[at]
+    node.lineage == @nodes[node.parent].lineage + [node.block]
+      and @nodes[node.jump].lineage.is_prefix_of(@nodes[node.parent].lineage)
+  }
+  claim @indexes.get(genesis) == 0
+  claim every id, at in @indexes { at < @nodes.size and @nodes[at].block.id == id }
 
 pub fn BlockTree.new() -> BlockTree {
+  claim result.holds(genesis, [])
+
   block = Block { id: genesis, parent: genesis, orders: Frozen.of([]) }
   BlockTree {
-    nodes: [Node { block, counts: no_orders, parent: 0, jump: 0 }],
+    nodes: [Node { block, counts: no_orders, parent: 0, jump: 0, lineage: proof_only([]) }],
     indexes: Map.of_pairs([(genesis, 0)]),
   }
 }
 
 pub fn BlockTree.has(self, id: BlockId) -> Bool { @indexes.has(id) }
 
+// The chain that leads to one of the tree's blocks.
+pub spec fn BlockTree.lineage(self, id: BlockId) -> [Block] {
+  claim if @has(id) { leads_to(result, id) }
+
+  if @indexes.get(id) is some(at) { @nodes[at].lineage } else { [] }
+}
+
+pub spec fn BlockTree.holds(self, id: BlockId, chain: [Block]) -> Bool {
+  @has(id) and @lineage(id) == chain
+}
+
 // Keeps a block if it's new, its parent is here, and it has orders that are all in sequence.
 // Returns whether it did.
 pub fn BlockTree.add(edit self, block: Block) -> Bool {
+  claim if result { @holds(block.id, (old self).lineage(block.parent) + [block]) }
+
+  // No block is lost, or gets other ancestors.
+  claim every id: BlockId {
+    if (old self).has(id) { @holds(id, (old self).lineage(id)) }
+  }
+
   if @has(block.id) or block.orders.is_empty() { return false }
   parent = @indexes.get(block.parent) else return false
   counts = counts_after(@nodes[parent].counts, block.orders.value) else return false
@@ -82,8 +120,10 @@ pub fn BlockTree.add(edit self, block: Block) -> Bool {
   near = @nodes[parent].jump
   far = @nodes[near].jump
   are_equal_jumps = @height_at(parent) - @height_at(near) == @height_at(near) - @height_at(far)
+  jump = if are_equal_jumps { far } else { parent }
+  node = Node { block, counts, parent, jump, lineage: proof_only(@nodes[parent].lineage + [block]) }
   @indexes[block.id] = @nodes.size
-  @nodes.push(Node { block, counts, parent, jump: if are_equal_jumps { far } else { parent } })
+  @nodes.push(node)
   true
 }
 
@@ -92,8 +132,12 @@ pub fn BlockTree.counts(self, id: BlockId) -> Counts { @nodes[@index_of(id)].cou
 
 // Whether `ancestor` is `id` itself or comes before it in its chain.
 pub fn BlockTree.extends(self, id: BlockId, ancestor: BlockId) -> Bool {
+  claim @has(id) and result == passes_through(@lineage(id), ancestor)
+
   var at = @index_of(id)
   while @height_at(at) > ancestor.height {
+    invariant at < @nodes.size and @nodes[at].lineage.is_prefix_of(@lineage(id))
+    invariant @height_at(at) >= min(ancestor.height, id.height)
     decreases at
 
     node = @nodes[at]
@@ -117,8 +161,15 @@ pub fn BlockTree.fork_height(self, one: BlockId, other: BlockId) -> Size {
 
 // The blocks that lead to `id` and are higher than `above`, oldest first.
 pub fn BlockTree.chain(self, id: BlockId, above: Size) -> List<Block> {
+  claim @has(id) and result == @lineage(id)[min(above, id.height)..]
+
   var blocks = List<Block>(), at = @index_of(id)
   while @height_at(at) > above {
+    invariant at < @nodes.size and @nodes[at].lineage.is_prefix_of(@lineage(id))
+    invariant @height_at(at) >= min(above, id.height)
+    invariant blocks.size == id.height - @height_at(at)
+    invariant every back in 0..blocks.size { blocks[back] == @lineage(id)[id.height - 1 - back] }
+
     blocks.push(@nodes[at].block)
     at = @nodes[at].parent
   }

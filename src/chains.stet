@@ -1,0 +1,21 @@
+// What claims mean by a chain: the blocks that follow genesis, oldest first. None of this runs.
+import ./blocks { Block, BlockId, genesis }
+
+pub spec fn id_at(chain: [Block], height: Int) -> BlockId {
+  if 0 < height <= chain.size { chain[height - 1].id } else { genesis }
+}
+
+// Whether each block names the one before it as its parent.
+pub spec fn is_linked(chain: [Block]) -> Bool {
+  every at in 0..chain.size {
+    chain[at].id.height == at + 1 and chain[at].parent == id_at(chain, at)
+  }
+}
+
+pub spec fn passes_through(chain: [Block], id: BlockId) -> Bool {
+  id.height <= chain.size and id_at(chain, id.height) == id
+}
+
+pub spec fn leads_to(chain: [Block], id: BlockId) -> Bool {
+  is_linked(chain) and passes_through(chain, id) and chain.size == id.height
+}
