@@ -1,8 +1,10 @@
 // Batches of orders, linked by their hashes. A block's id stands for the whole sequence of orders
 // up to it, so a vote for one block is a vote for all of their positions.
 import sha256
-import ./chains { leads_to, passes_through }
-import ./orders { Counts, Order, no_orders, station_count }
+import ./chains { leads_to, orders_in, passes_through }
+import ./orders {
+  Counts, Order, count_from, is_in_sequence, no_orders, station_count, stays_in_sequence,
+}
 
 pub data BlockId { height: Size, digest: [u8; 32] }
 
@@ -50,10 +52,6 @@ fn counts_after(before: Counts, orders: [Order]) -> Counts? {
   counts
 }
 
-spec fn count_from(station: Int, orders: [Order]) -> Int {
-  orders.count(order => Int(order.station) == station)
-}
-
 // `parent` and `jump` are indexes in the tree. The jumps reach further and further back, as in a
 // skew-binary list, so finding an ancestor takes a logarithmic number of steps.
 type Node {
@@ -65,6 +63,10 @@ type Node {
 }
   claim leads_to(@lineage, @block.id)
   claim @lineage.size == 0 or @lineage[@lineage.size - 1] == @block
+  claim is_in_sequence(orders_in(@lineage))
+  claim every station in 0..station_count {
+    @counts[station] == count_from(station, orders_in(@lineage))
+  }
 
 // The valid blocks that one replica holds, committed or not. It has every ancestor of each.
 pub type BlockTree { nodes: List<Node>, indexes: Map<BlockId, Size> }
@@ -77,7 +79,8 @@ pub type BlockTree { nodes: List<Node>, indexes: Map<BlockId, Size> }
     node.lineage == @nodes[node.parent].lineage + [node.block]
       and @nodes[node.jump].lineage.is_prefix_of(@nodes[node.parent].lineage)
   }
-  claim @indexes.get(genesis) == 0
+  // The index has each node's id, and no others.
+  claim every at, node in @nodes { @indexes.get(node.block.id) == at }
   claim every id, at in @indexes { at < @nodes.size and @nodes[at].block.id == id }
 
 pub fn BlockTree.new() -> BlockTree {
@@ -94,13 +97,25 @@ pub fn BlockTree.has(self, id: BlockId) -> Bool { @indexes.has(id) }
 
 // The chain that leads to one of the tree's blocks.
 pub spec fn BlockTree.lineage(self, id: BlockId) -> [Block] {
-  claim if @has(id) { leads_to(result, id) }
+  claim if @has(id) { leads_to(result, id) and is_in_sequence(orders_in(result)) }
 
   if @indexes.get(id) is some(at) { @nodes[at].lineage } else { [] }
 }
 
 pub spec fn BlockTree.holds(self, id: BlockId, chain: [Block]) -> Bool {
   @has(id) and @lineage(id) == chain
+}
+
+// An ancestor's chain is the start of its descendant's.
+pub proof fn BlockTree.shares_ancestors(self, id: BlockId, ancestor: BlockId) {
+  require @has(id) and passes_through(@lineage(id), ancestor)
+  decreases id.height
+
+  claim @holds(ancestor, @lineage(id)[..ancestor.height])
+
+  if id != ancestor and @indexes.get(id) is some(at) {
+    @shares_ancestors(@nodes[@nodes[at].parent].block.id, ancestor)
+  }
 }
 
 // Keeps a block if it's new, its parent is here, and it has orders that are all in sequence.
@@ -116,6 +131,9 @@ pub fn BlockTree.add(edit self, block: Block) -> Bool {
   if @has(block.id) or block.orders.is_empty() { return false }
   parent = @indexes.get(block.parent) else return false
   counts = counts_after(@nodes[parent].counts, block.orders.value) else return false
+  proof stays_in_sequence(orders_in(@nodes[parent].lineage), block.orders.value)
+  prove orders_in(@nodes[parent].lineage + [block])
+    == orders_in(@nodes[parent].lineage) + block.orders.value
 
   near = @nodes[parent].jump
   far = @nodes[near].jump
@@ -128,7 +146,13 @@ pub fn BlockTree.add(edit self, block: Block) -> Bool {
 }
 
 // How many of each station's orders are in a block and its ancestors.
-pub fn BlockTree.counts(self, id: BlockId) -> Counts { @nodes[@index_of(id)].counts }
+pub fn BlockTree.counts(self, id: BlockId) -> Counts {
+  claim every station in 0..station_count {
+    result[station] == count_from(station, orders_in(@lineage(id)))
+  }
+
+  @nodes[@index_of(id)].counts
+}
 
 // Whether `ancestor` is `id` itself or comes before it in its chain.
 pub fn BlockTree.extends(self, id: BlockId, ancestor: BlockId) -> Bool {

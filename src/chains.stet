@@ -1,5 +1,6 @@
 // What claims mean by a chain: the blocks that follow genesis, oldest first. None of this runs.
 import ./blocks { Block, BlockId, genesis }
+import ./orders { Order }
 
 pub spec fn id_at(chain: [Block], height: Int) -> BlockId {
   if 0 < height <= chain.size { chain[height - 1].id } else { genesis }
@@ -19,3 +20,5 @@ pub spec fn passes_through(chain: [Block], id: BlockId) -> Bool {
 pub spec fn leads_to(chain: [Block], id: BlockId) -> Bool {
   is_linked(chain) and passes_through(chain, id) and chain.size == id.height
 }
+
+pub spec fn orders_in(chain: [Block]) -> [Order] { chain.flat_map(block => block.orders.value) }

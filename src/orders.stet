@@ -26,6 +26,29 @@ pub fn per_station(count_for: fn(Int) -> Size) -> Counts {
   [count_for(0), count_for(1), count_for(2), count_for(3)]
 }
 
+pub spec fn count_from(station: Int, orders: [Order]) -> Int {
+  orders.count(order => Int(order.station) == station)
+}
+
+// Whether each station's orders are numbered from 0, with none repeated, skipped or overtaken.
+pub spec fn is_in_sequence(orders: [Order]) -> Bool {
+  every at, order in orders { order.number == count_from(Int(order.station), orders[..at]) }
+}
+
+pub proof fn stays_in_sequence(earlier: [Order], later: [Order]) {
+  require is_in_sequence(earlier)
+  require every at, order in later {
+    station = Int(order.station)
+    order.number == count_from(station, earlier) + count_from(station, later[..at])
+  }
+
+  claim is_in_sequence(earlier + later)
+
+  prove every at in 0..later.size {
+    (earlier + later)[..earlier.size + at] == earlier + later[..at]
+  }
+}
+
 // Numbers the stations' orders. No replica has one.
 pub type Issuer { pub readonly issued: Counts = no_orders }
 

@@ -37,6 +37,7 @@ pub type Replica {
 }
   // Whatever a replica is sent, an order that it has committed keeps its position.
   claim every method { (old @ledger.orders).is_prefix_of(@ledger.orders) }
+  claim @tree.holds(@ledger.head(), @ledger.chain)
 
 // What a replica keeps only as long as its view lasts.
 type Term {
