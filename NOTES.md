@@ -29,6 +29,7 @@ These assume that at most one of the four replicas is faulty.
   have each reported round trips to two peers.
 - A wait is still reported for half a second after it ends.
 - A new leader's waits start when the follower has sent it three handovers, or has its proposal.
+- A handover is ignored if its lock isn't from an earlier view, since no honest replica sends one.
 - A leader that signs conflicting proposals is voted out, however prompt it is.
 - A vote against a leader stands for as long as that leader does.
 - The ordinary timeout is the same procedure with a fixed limit, run on the same orders.

@@ -24,10 +24,14 @@ pub data Handover { view: View, lock: Certificate<Prepare>? }
 
 // A replica with no lock is as good as locked on genesis.
 pub fn Handover.locked(self) -> Prepare {
-  claim if @lock is some(lock) { result == lock.statement }
+  claim result
+    == if @lock is some(lock) { lock.statement } else { Prepare { view: 0, block: genesis } }
 
   @lock?.statement else Prepare { view: 0, block: genesis }
 }
+
+// Whether it can help to start this view. An honest replica's lock is always from an earlier one.
+pub fn Handover.is_for(self, view: View) -> Bool { @view == view and @locked().view < view }
 
 // A pong returns the signed ping, so nobody can answer one before it has arrived.
 pub data Ping { sent_at: Duration }

@@ -18,7 +18,7 @@ fn Replica.on_replacement(edit self, mandate: Certificate<Accusation>) {
 }
 
 fn Replica.on_handover(edit self, handover: Signed<Handover>) {
-  if handover.statement.view != @view() { return }
+  if not handover.statement.is_for(@view()) { return }
   if @term.handovers.any(earlier => earlier.signer == handover.signer) { return }
   @term.handovers.push(handover)
   if @term.handovers.size < quorum or @term.watched_since is not none { return }

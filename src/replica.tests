@@ -1,6 +1,7 @@
 import ./adversary { Adversary }
 import ./bench { Bench, Post }
 import ./blocks { genesis }
+import ./samples { handover }
 import ./signatures { issue_key }
 
 test "an order that's handed to any replica is committed by all" {
@@ -71,6 +72,17 @@ test "a successor that stalls is replaced in its turn" {
   order = bench.order(:harbor, via: 2)
   bench.run(1s, post => not post.is_proposal_from(0) and not post.is_proposal_from(1))
   expect bench.views() == [2, 2, 2, 2] and bench.all_committed([order])
+}
+
+test "a handover with an impossible lock doesn't hold up the new leader" {
+  var bench = Bench.new()
+  order = bench.order(:harbor, via: 2)
+  impossible = handover(0, 1, Prepare { view: 1, block: genesis })
+  bench.run(300ms, post => not post.involves(0) and post.message is not :handover(_, _))
+  expect bench.views() == [0, 1, 1, 1]
+  bench.deliver(Post { from: 0, to: 1, message: :handover(impossible, []) })
+  bench.run(500ms, post => not post.involves(0))
+  expect bench.replicas[1].view() == 1 and bench.committed(1) == [order]
 }
 
 test "one replica's accusations and invented timings remove nobody" {

@@ -21,6 +21,7 @@ pub type Voter {
 }
   // A voter only leaves a leader whom a quorum has accused.
   claim @view == if @mandate is some(votes) { votes.statement.view + 1 } else { 0 }
+  claim if @lock is some(lock) { lock.statement.view <= @view }
   // It never goes back to an earlier view, or to an earlier lock.
   claim every method { @view >= old @view }
   claim every method {
@@ -46,7 +47,9 @@ fn Voter.is_locked_since(self, prepared: Prepare) -> Bool {
 pub fn latest_lock(view: View, basis: [Signed<Handover>]) -> Prepare? {
   claim if result is some(latest) {
     every handover in basis {
-      handover.statement.view == view and not is_later(handover.statement.locked(), latest)
+      handover.statement.view == view
+        and handover.statement.locked().view < view
+        and not is_later(handover.statement.locked(), latest)
     }
   }
 
@@ -60,7 +63,7 @@ pub fn latest_lock(view: View, basis: [Signed<Handover>]) -> Prepare? {
 
   signed = per_replica(id => basis.any(one => one.signer == id))
   if signed.count(has_signed => has_signed) < quorum { return none }
-  if basis.any(handover => handover.statement.view != view) { return none }
+  if basis.any(handover => not handover.statement.is_for(view)) { return none }
 
   var latest = basis[0].statement.locked()
   for handover in basis {
@@ -144,6 +147,7 @@ pub fn Voter.enter(edit self, mandate: Certificate<Accusation>) -> Signed<Handov
   require mandate.statement.view >= @view
 
   claim result.statement == Handover { view: @view, lock: old @lock }
+  claim result.statement.is_for(@view)
 
   @view = mandate.statement.view + 1
   @mandate = mandate

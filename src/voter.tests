@@ -50,6 +50,11 @@ test "a basis needs three replicas' handovers to this very view" {
   expect starting_point(2, []) is none
 }
 
+test "a basis can't have a lock from the view that it starts, or a later one" {
+  lock = Prepare { view: each(2, 3), block: Forest.new().first }
+  expect starting_point(2, [handover(0, 2), handover(1, 2), handover(2, 2, lock)]) is none
+}
+
 test "the highest block that got a commit vote is handed over" {
   Forest { first, second, .. } = Forest.new()
   var voter = Voter.new(issue_key(3))
