@@ -37,7 +37,9 @@ pub type Replica {
 }
   // Whatever a replica is sent, an order that it has committed keeps its position.
   claim every method { (old @ledger.orders).is_prefix_of(@ledger.orders) }
-  claim @tree.holds(@ledger.head(), @ledger.chain)
+  claim @tree.holds(@ledger.head(), @ledger.chain) and @voter.has_chain_in(@tree)
+  // It forgets none of its votes.
+  claim every method { @voter.conduct.extends(old @voter.conduct) }
 
 // What a replica keeps only as long as its view lasts.
 type Term {

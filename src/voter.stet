@@ -6,8 +6,10 @@
 // A voter locks a block before it votes to commit it, and hands its lock over to each later view.
 // So if a block is committed, any quorum's handovers include a lock on it or on a later one. A view
 // starts from the latest lock in such a quorum, and prepares only blocks that extend that one.
-import ./blocks { BlockId, BlockTree, genesis }
+import ./blocks { Block, BlockId, BlockTree, genesis }
+import ./chains { leads_to, passes_through }
 import ./cluster { View, leader_of, per_replica, quorum, replica_count }
+import ./conduct { Backing, Conduct, is_starting_point }
 import ./messages { Accusation, Commit, Handover, Prepare, Proposal }
 import ./signatures { Certificate, Signed, SigningKey }
 
@@ -18,6 +20,9 @@ pub type Voter {
   pub readonly accepted: Signed<Proposal>? = none,        // The highest proposal of this view.
   start: BlockId = genesis,                               // Where the accepted chain started from.
   pub readonly lock: Certificate<Prepare>? = none,
+  pub readonly chain: ProofOnly<List<Block>> = proof_only([]),  // Up to the accepted proposal.
+  basis: ProofOnly<List<Signed<Handover>>> = proof_only([]),    // What settled `start`.
+  pub readonly conduct: ProofOnly<Conduct> = proof_only(Conduct {}),
 }
   // A voter only leaves a leader whom a quorum has accused.
   claim @view == if @mandate is some(votes) { votes.statement.view + 1 } else { 0 }
@@ -27,12 +32,36 @@ pub type Voter {
   claim every method {
     if old @lock is some(earlier) { @is_locked_since(earlier.statement) }
   }
+  // All that it has ever signed obeys the rules.
+  claim every method { @conduct.extends(old @conduct) }
+  claim every backing in @conduct.prepares { backing.is_justified() }
+  claim @conduct.backs_one_chain_per_view()
+  claim @conduct.hands_over_its_commits()
+  // Its state is enough for its next votes to obey them too.
+  claim if @accepted is some(proposal) {
+    leads_to(@chain, proposal.statement.block)
+      and passes_through(@chain, @start)
+      and is_starting_point(@view, @basis, @start)
+  } else {
+    @chain.is_empty()
+  }
+  claim every backing in @conduct.prepares {
+    backing.vote.view < @view or (backing.vote.view == @view and backing.chain.is_prefix_of(@chain))
+  }
+  claim every prepared in @conduct.commits {
+    @lock is some(lock) and not is_later(prepared.statement, lock.statement)
+  }
+  claim every handover in @conduct.handovers { handover.view <= @view }
 
 pub fn Voter.new(key: SigningKey) -> Voter { Voter { key } }
 
 pub fn Voter.tip(self) -> BlockId? { @accepted?.statement.block }
 
-fn is_later(one: Prepare, other: Prepare) -> Bool {
+pub spec fn Voter.has_chain_in(self, tree: BlockTree) -> Bool {
+  if @accepted is some(proposal) { tree.holds(proposal.statement.block, @chain) }
+}
+
+pub fn is_later(one: Prepare, other: Prepare) -> Bool {
   claim result
     == (one.view > other.view or (one.view == other.view and one.block.height > other.block.height))
 
@@ -76,6 +105,7 @@ pub fn latest_lock(view: View, basis: [Signed<Handover>]) -> Prepare? {
 // The block that a view's leader has to build on, or none if `basis` doesn't settle that.
 pub fn starting_point(view: View, basis: [Signed<Handover>]) -> BlockId? {
   claim if view > 0 and result is some(start) { latest_lock(view, basis)?.block == start }
+  claim if result is some(start) { is_starting_point(view, basis, start) }
 
   if view == 0 { genesis } else { latest_lock(view, basis)?.block }
 }
@@ -86,6 +116,9 @@ pub type Verdict = accepted | known | fork | invalid
 // Accepts a proposal if it's the leader's, and extends both the view's starting point and the last
 // proposal. The tree has to have its block.
 pub fn Voter.consider(edit self, proposal: Signed<Proposal>, tree: BlockTree) -> Verdict {
+  proved require @has_chain_in(tree)
+
+  claim @has_chain_in(tree)
   claim @accepted == if result is :accepted { proposal } else { old @accepted }
   claim if result is :accepted {
     proposal.signer == leader_of(@view)
@@ -109,17 +142,23 @@ pub fn Voter.consider(edit self, proposal: Signed<Proposal>, tree: BlockTree) ->
   if @tip() is some(tip) {
     if tree.extends(tip, block) { return :known }
     if not tree.extends(block, tip) { return :fork }
+    proof tree.shares_ancestors(block, tip)
   } else {
     @start = start
+    @basis = proof_only(proposal.statement.basis.value)
   }
 
   @accepted = proposal
+  @chain = proof_only(tree.lineage(block))
   :accepted
 }
 
 // The first-round vote, if the block is on the accepted chain. A block below the view's starting
 // point gets none, since a new lock on it would outrank the old lock on a committed block above it.
-pub fn Voter.prepare(self, block: BlockId, tree: BlockTree) -> Signed<Prepare>? {
+pub fn Voter.prepare(edit self, block: BlockId, tree: BlockTree) -> Signed<Prepare>? {
+  proved require @has_chain_in(tree)
+
+  claim if result is some(vote) { @conduct.prepares.last()?.vote == vote.statement }
   claim if result is some(vote) {
     vote.statement == Prepare { view: @view, block }
       and block.height >= @start.height
@@ -128,7 +167,10 @@ pub fn Voter.prepare(self, block: BlockId, tree: BlockTree) -> Signed<Prepare>? 
   }
 
   if block.height < @start.height or not tree.extends(try @tip(), block) { return none }
-  @key.sign(Prepare { view: @view, block })
+  vote = Prepare { view: @view, block }
+  spec backing = Backing { vote, chain: @chain, start: @start, basis: @basis }
+  @conduct = proof_only(Conduct { ..@conduct, prepares: @conduct.prepares + [backing] })
+  @key.sign(vote)
 }
 
 // The second-round vote for a block that a quorum has prepared.
@@ -137,8 +179,10 @@ pub fn Voter.commit(edit self, prepared: Certificate<Prepare>) -> Signed<Commit>
 
   claim result.statement == Commit { view: @view, block: prepared.statement.block }
   claim @is_locked_since(prepared.statement)
+  claim @conduct.commits.last() == prepared
 
   if not @is_locked_since(prepared.statement) { @lock = prepared }
+  @conduct = proof_only(Conduct { ..@conduct, commits: @conduct.commits + [prepared] })
   @key.sign(Commit { view: @view, block: prepared.statement.block })
 }
 
@@ -148,9 +192,13 @@ pub fn Voter.enter(edit self, mandate: Certificate<Accusation>) -> Signed<Handov
 
   claim result.statement == Handover { view: @view, lock: old @lock }
   claim result.statement.is_for(@view)
+  claim @conduct.handovers.last() == result.statement
 
   @view = mandate.statement.view + 1
   @mandate = mandate
   @accepted = none
-  @key.sign(Handover { view: @view, lock: @lock })
+  @chain = proof_only([])
+  handover = Handover { view: @view, lock: @lock }
+  @conduct = proof_only(Conduct { ..@conduct, handovers: @conduct.handovers + [handover] })
+  @key.sign(handover)
 }
