@@ -22,3 +22,26 @@ pub spec fn leads_to(chain: [Block], id: BlockId) -> Bool {
 }
 
 pub spec fn orders_in(chain: [Block]) -> [Order] { chain.flat_map(block => block.orders.value) }
+
+pub spec fn is_listed_in(chain: [Block], blocks: SpecMap<BlockId, Block>) -> Bool {
+  every block in chain { blocks.get(block.id) == block }
+}
+
+// So long as an id stands for one block, it stands for all of the chain up to that block.
+pub proof fn same_id_same_past(
+  one: [Block],
+  other: [Block],
+  blocks: SpecMap<BlockId, Block>,
+  id: BlockId,
+) {
+  require is_linked(one) and is_listed_in(one, blocks) and passes_through(one, id)
+  require is_linked(other) and is_listed_in(other, blocks) and passes_through(other, id)
+  decreases id.height
+
+  claim one[..id.height] == other[..id.height]
+
+  if id.height > 0 {
+    prove one[id.height - 1] == other[id.height - 1]
+    same_id_same_past(one, other, blocks, one[id.height - 1].parent)
+  }
+}

@@ -2,9 +2,9 @@
 // kept for the proof in agreement.stet, and none of it runs.
 import ./blocks { Block, BlockId }
 import ./chains { is_linked, passes_through }
-import ./cluster { View, quorum, replica_count }
+import ./cluster { View, per_replica, quorum }
 import ./messages { Handover, Prepare }
-import ./signatures { Certificate, Signed }
+import ./signatures { Certificate, Signed, Signers }
 import ./voter { is_later }
 
 // A first-round vote, with the chain that the voter had accepted, and where that chain started
@@ -22,13 +22,16 @@ pub spec data Conduct {
   handovers: List<Handover> = [],
 }
 
+pub spec fn senders(basis: [Signed<Handover>]) -> Signers {
+  per_replica(id => basis.any(handover => handover.signer == id))
+}
+
 // Whether these are a quorum's handovers to a view, and none has a later lock than `latest`.
 pub spec fn is_latest_lock(view: View, basis: [Signed<Handover>], latest: Prepare) -> Bool {
-  range_list(0, replica_count).count(id => basis.any(handover => handover.signer == id)) >= quorum
-    and every handover in basis {
-      lock = handover.statement.locked()
-      handover.statement.view == view and lock.view < view and not is_later(lock, latest)
-    }
+  senders(basis).count(has_signed => has_signed) >= quorum and every handover in basis {
+    lock = handover.statement.locked()
+    handover.statement.view == view and lock.view < view and not is_later(lock, latest)
+  }
 }
 
 pub spec fn is_starting_point(view: View, basis: [Signed<Handover>], start: BlockId) -> Bool {

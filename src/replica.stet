@@ -4,6 +4,7 @@ part ordering, watching, replacing, repairing
 
 import ./blocks { Block, BlockId, BlockTree }
 import ./cluster { ReplicaId, View, leader_of, quorum, replica_count }
+import ./conduct { Conduct }
 import ./ledger { Ledger }
 import ./messages { Accusation, Commit, Envelope, Handover, Message, Ping, Prepare, Proposal }
 import ./monitor { Measurements, Monitor, Policy, Report, Wait }
@@ -61,6 +62,8 @@ pub fn Replica.view(self) -> View { @voter.view }
 
 // The votes that began this view.
 pub fn Replica.mandate(self) -> Certificate<Accusation>? { @voter.mandate }
+
+pub spec fn Replica.conduct(self) -> Conduct { @voter.conduct }
 
 pub fn Replica.measurements(self) -> Measurements { @monitor.latest }
 

@@ -6,6 +6,7 @@
 // A voter locks a block before it votes to commit it, and hands its lock over to each later view.
 // So if a block is committed, any quorum's handovers include a lock on it or on a later one. A view
 // starts from the latest lock in such a quorum, and prepares only blocks that extend that one.
+// agreement.stet has the proof.
 import ./blocks { Block, BlockId, BlockTree, genesis }
 import ./chains { leads_to, passes_through }
 import ./cluster { View, leader_of, per_replica, quorum, replica_count }
