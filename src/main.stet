@@ -5,12 +5,27 @@ import cli
 import io
 import ./cluster { ReplicaId, replica_count, replica_name }
 import ./history { Disagreement }
-import ./hosts { Fault, Misconduct }
+import ./hosts { Fault, Host, Misconduct }
 import ./network { Conditions, Outage, Percent }
 import ./orders { Station }
+import ./replica { Replica }
 import ./report
+import ./signatures { SigningKey }
 import ./simulation { Interval, Scenario }
 import ./thresholds { PerReplica }
+import ./voter { Voter }
+
+// An honest replica signs only by way of these, so no vote goes round the rules that are proved of
+// them. The last is the faulty replica's.
+claim never uses SigningKey.sign except [
+  Voter.prepare,
+  Voter.commit,
+  Voter.enter,
+  Replica.ping,
+  Replica.proposal,
+  Replica.accusation,
+  Host.frame,
+]
 
 type Kind =
   | stall   // the leader delays every proposal, but by less than the timeout

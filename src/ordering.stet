@@ -14,9 +14,15 @@ fn Replica.propose(edit self) {
   }
 
   // A new leader proposes even with no new orders, since those that it inherits may be uncommitted.
-  if @voter.tip() != tip {
-    @on_proposal(@key.sign(Proposal { view: @view(), block: tip, basis }))
-  }
+  if @voter.tip() != tip { @on_proposal(@proposal(tip, basis)) }
+}
+
+fn Replica.proposal(
+  self,
+  block: BlockId,
+  basis: Frozen<List<Signed<Handover>>>,
+) -> Signed<Proposal> {
+  @key.sign(Proposal { view: @view(), block, basis })
 }
 
 fn Replica.on_proposal(edit self, proposal: Signed<Proposal>) {

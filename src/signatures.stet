@@ -10,6 +10,8 @@ pub fn issue_key(owner: ReplicaId) -> SigningKey { SigningKey { owner } }
 pub type Signed<T> { pub readonly signer: ReplicaId, pub readonly statement: T }
 
 pub fn SigningKey.sign<T>(self, take statement: T) -> Signed<T> {
+  claim result.signer == @owner and identical(result.statement, statement)
+
   Signed { signer: @owner, statement }
 }
 
@@ -31,7 +33,11 @@ pub proof fn quorums_overlap(first: Signers, second: Signers, liar: ReplicaId) {
 // Collects signatures, statement by statement.
 pub type Tally<T: Key + Copy + Owned> { signers: Map<T, Signers> = Map() }
 
-pub fn Tally.new<T: Key + Copy + Owned>() -> Tally<T> { Tally {} }
+pub fn Tally.new<T: Key + Copy + Owned>() -> Tally<T> {
+  claim every statement: T { result.signers_of(statement) == [false; replica_count] }
+
+  Tally {}
+}
 
 pub fn Tally.signers_of(self, statement: T) -> Signers {
   @signers.get(statement) else [false; replica_count]
@@ -67,5 +73,10 @@ pub fn Tally.certificate(self, statement: T) -> Certificate<T>? {
 
 // Forgets the votes for statements that no longer matter.
 pub fn Tally.retain(edit self, matters: fn(T) -> Bool) {
+  claim every statement: T {
+    @signers_of(statement)
+      == if matters(statement) { (old self).signers_of(statement) } else { [false; replica_count] }
+  }
+
   @signers.retain((statement, _) => matters(statement))
 }

@@ -2,12 +2,14 @@
 part of replica
 
 fn Replica.measure(edit self) {
-  @broadcast(:ping(@key.sign(Ping { sent_at: @now })))
+  @broadcast(:ping(@ping()))
   @note_oldest_wait()
   report = @monitor.report(@now)
   @broadcast(:report(@view(), report))
   @on_report(@id(), @view(), report)
 }
+
+fn Replica.ping(self) -> Signed<Ping> { @key.sign(Ping { sent_at: @now }) }
 
 // The orders that no longer wait on the leader: those that are committed, or that it has proposed.
 fn Replica.served(self) -> Counts {
