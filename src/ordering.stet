@@ -40,6 +40,8 @@ fn Replica.on_proposal(edit self, proposal: Signed<Proposal>) {
   // Every block gets a vote. Otherwise a leader could have each follower skip different blocks, so
   // that none ever reached a quorum.
   for block in blocks {
+    invariant @watch().follows(old @watch(), @now)
+
     vote = @voter.prepare(block.id, @tree) else continue
     @broadcast(:prepare(vote))
     @on_prepare(vote)

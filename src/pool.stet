@@ -27,6 +27,11 @@ pub fn Pool.add(edit self, order: Order, now: Duration) -> List<Order> {
     (old @arrivals)[station].is_prefix_of(@arrivals[station])
   }
 
+  // A station's next order starts to wait at once.
+  claim if order.number == (old @arrivals)[Int(order.station)].size {
+    @arrivals[Int(order.station)].get(order.number) == Arrival { order, at: now }
+  }
+
   edit list = @arrivals[Int(order.station)]
   if order.number < list.size { return [] }
   if list.last() is some(last) and last.at > now { panic("a replica's clock never runs backward") }

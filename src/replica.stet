@@ -3,15 +3,17 @@
 part ordering, watching, replacing, repairing
 
 import ./blocks { Block, BlockId, BlockTree }
+import ./chains { orders_in }
 import ./cluster { ReplicaId, View, leader_of, quorum, replica_count }
 import ./conduct { Conduct }
 import ./ledger { Ledger }
 import ./messages { Accusation, Commit, Envelope, Handover, Message, Ping, Prepare, Proposal }
 import ./monitor { Measurements, Monitor, Policy, Report, Wait }
-import ./orders { Counts, Order, no_orders, per_station }
+import ./orders { Counts, Order, count_from, no_orders, per_station, station_count }
 import ./pool { Pool }
 import ./signatures { Certificate, Signed, SigningKey, Tally }
 import ./voter { Voter, starting_point }
+import ./waiting { Watch }
 
 // Pings and reports are sent this often, and so is whatever may have been lost.
 const heartbeat_interval = 100ms
@@ -39,6 +41,19 @@ pub type Replica {
   // Whatever a replica is sent, an order that it has committed keeps its position.
   claim every method { (old @ledger.orders).is_prefix_of(@ledger.orders) }
   claim @tree.holds(@ledger.head(), @ledger.chain) and @voter.has_chain_in(@tree)
+  // The leader's clock runs once it has been sent a quorum's handovers, or has made a proposal.
+  claim (@term.watched_since is not none)
+    == (@view() == 0 or @term.handovers.size >= quorum or @voter.accepted is not none)
+  // Nothing restarts that clock or an order's wait, and each wait is noted at its full length.
+  claim every method { @view() >= old @view() }
+  claim every method { @watch().follows(old @watch(), @now) }
+  // No wait counts from before this leader's clock started.
+  claim every entry in @monitor.waits.items() {
+    @term.watched_since is some(since) and entry.1.length <= entry.0 - since
+  }
+  claim every method except [submit, receive, tick] {
+    @now == old @now and (old @outbox).is_prefix_of(@outbox)
+  }
   // It forgets none of its votes.
   claim every method { @voter.conduct.extends(old @voter.conduct) }
 
@@ -112,21 +127,33 @@ pub fn Replica.receive(
 
 // Call this once in each batch interval.
 pub fn Replica.tick(edit self, now: Duration) -> List<Envelope> {
-  @now = now
-  if @is_leader() { @propose() }
-  if now >= @next_heartbeat {
-    @next_heartbeat = now + heartbeat_interval
-    @measure()
-    @repeat()
+  // At each heartbeat, every peer is told of a wait that's no shorter than any order's.
+  claim if now >= old @next_heartbeat and @view() == old @view() {
+    (old @watch()).is_reported_in(result, @id(), now)
   }
 
+  @now = now
+  if @is_leader() { @propose() }
+  if now >= @next_heartbeat { @heartbeat() }
   replace(edit @outbox, [])
+}
+
+fn Replica.heartbeat(edit self) {
+  claim (old @watch()).is_reported_in(@outbox, @id(), @now)
+
+  @next_heartbeat = @now + heartbeat_interval
+  @measure()
+  @repeat()
 }
 
 // Keeps the orders that are new, and passes them on, so that the leader can't plead ignorance.
 fn Replica.share(edit self, orders: [Order]) {
   var fresh = List<Order>()
   for order in orders { fresh.append(@pool.add(order, @now)) }
+  prove @watch().follows(old @watch(), @now) by {
+    (old @watch()).goes_on_with(@pool.arrivals, @now)
+  }
+
   if not fresh.is_empty() { @broadcast(:orders(fresh)) }
 }
 
@@ -150,7 +177,14 @@ fn Replica.send(edit self, to: ReplicaId, take message: Message) {
 }
 
 fn Replica.broadcast(edit self, message: Message) {
+  claim every peer in 0..replica_count {
+    peer == @id() or @outbox.has(Envelope { to: peer, message })
+  }
+
   for peer in 0..replica_count {
+    invariant (old @outbox).is_prefix_of(@outbox)
+    invariant every told in 0..peer { told == @id() or @outbox.has(Envelope { to: told, message }) }
+
     if peer != @id() { @send(peer, message) }
   }
 }

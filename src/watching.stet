@@ -1,11 +1,33 @@
 // Measuring the leader's turnaround, and voting against it when it falls short.
 part of replica
 
+spec fn Replica.watch(self) -> Watch {
+  Watch {
+    view: @view(),
+    since: @term.watched_since,
+    arrivals: @pool.arrivals,
+    served: [@served_from(0), @served_from(1), @served_from(2), @served_from(3)],
+    notes: @monitor.waits.items(),
+  }
+}
+
+spec fn Replica.served_from(self, station: Int) -> Int {
+  max(count_from(station, @ledger.orders), count_from(station, orders_in(@voter.chain)))
+}
+
 fn Replica.measure(edit self) {
+  claim (old @watch()).is_reported_in(@outbox, @id(), @now)
+
   @broadcast(:ping(@ping()))
   @note_oldest_wait()
+  spec noted = @watch()
   report = @monitor.report(@now)
+
+  // The report covers every wait, since each has just been noted.
+  prove noted.is_covered_by(report.longest, @now) and @watch().follows(noted, @now)
+  prove (old @watch()).is_covered_by(report.longest, @now)
   @broadcast(:report(@view(), report))
+  prove (old @watch()).is_reported_in(@outbox, @id(), @now)
   @on_report(@id(), @view(), report)
 }
 
@@ -13,6 +35,8 @@ fn Replica.ping(self) -> Signed<Ping> { @key.sign(Ping { sent_at: @now }) }
 
 // The orders that no longer wait on the leader: those that are committed, or that it has proposed.
 fn Replica.served(self) -> Counts {
+  claim every station in 0..station_count { result[station] == @served_from(station) }
+
   committed = @tree.counts(@ledger.head())
   proposed = if @voter.tip() is some(tip) { @tree.counts(tip) } else { no_orders }
   per_station(station => max(committed[station], proposed[station]))
@@ -20,6 +44,8 @@ fn Replica.served(self) -> Counts {
 
 // This runs before anything that could serve an order, so that every wait is seen at its longest.
 fn Replica.note_oldest_wait(edit self) {
+  claim @watch().has_noted_every_wait(@now)
+
   watched_since = @term.watched_since else return
   oldest = @pool.oldest_waiting(@served()) else return
   wait = Wait { order: oldest.order, length: @now - max(oldest.at, watched_since) }
