@@ -6,6 +6,7 @@ import io
 import ./cluster { ReplicaId, replica_count, replica_name }
 import ./history { Disagreement }
 import ./hosts { Fault, Host, Misconduct }
+import ./monitor { Monitor }
 import ./network { Conditions, Outage, Percent }
 import ./orders { Station }
 import ./replica { Replica }
@@ -26,6 +27,8 @@ claim never uses SigningKey.sign except [
   Replica.accusation,
   Host.frame,
 ]
+
+claim never uses Monitor.note_wait except [Replica.note_oldest_wait]
 
 type Kind =
   | stall   // the leader delays every proposal, but by less than the timeout

@@ -1,5 +1,5 @@
 // One replica's watch on the leader: its own measurements, and the latest from each of the others.
-import ./cluster { ReplicaId, per_replica, replica_count }
+import ./cluster { ReplicaId, View, per_replica, replica_count }
 import ./orders { Order }
 import ./thresholds { PerReplica, turnaround_for, unknown }
 
@@ -17,6 +17,11 @@ pub data Report {
   round_trips: PerReplica = [unknown; replica_count],
   fair: Duration = unknown,
   longest: Wait? = none,
+}
+
+// What's left of one view's report in another: its round trips, but not its wait.
+pub spec fn Report.carried(self, from: View, to: View) -> Report {
+  if from == to { self } else { Report { ..self, longest: none } }
 }
 
 pub data Measurements { reports: [Report; replica_count] }

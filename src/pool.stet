@@ -27,6 +27,12 @@ pub fn Pool.add(edit self, order: Order, now: Duration) -> List<Order> {
     (old @arrivals)[station].is_prefix_of(@arrivals[station])
   }
 
+  claim every station in 0..station_count {
+    every number in (old @arrivals)[station].size..@arrivals[station].size {
+      @arrivals[station][number].at == now
+    }
+  }
+
   // A station's next order starts to wait at once.
   claim if order.number == (old @arrivals)[Int(order.station)].size {
     @arrivals[Int(order.station)].get(order.number) == Arrival { order, at: now }

@@ -10,7 +10,7 @@ import ./ledger { Ledger }
 import ./messages { Accusation, Commit, Envelope, Handover, Message, Ping, Prepare, Proposal }
 import ./monitor { Measurements, Monitor, Policy, Report, Wait }
 import ./orders { Counts, Order, count_from, no_orders, per_station, station_count }
-import ./pool { Pool }
+import ./pool { Arrival, Pool }
 import ./signatures { Certificate, Signed, SigningKey, Tally }
 import ./voter { Voter, starting_point }
 import ./waiting { Watch }
@@ -51,6 +51,14 @@ pub type Replica {
   claim every entry in @monitor.waits.items() {
     @term.watched_since is some(since) and entry.1.length <= entry.0 - since
   }
+  // A peer's report only changes when it sends one, or loses its wait when the leader is replaced.
+  claim every method except [receive, on_report] {
+    every id in 0..replica_count { id == @id() or @keeps_report(id, old self) }
+  }
+  // Its own changes only at a heartbeat.
+  claim every method except [receive, on_report, tick, heartbeat, measure] {
+    @keeps_report(@id(), old self)
+  }
   claim every method except [submit, receive, tick] {
     @now == old @now and (old @outbox).is_prefix_of(@outbox)
   }
@@ -86,6 +94,13 @@ pub fn Replica.is_leader(self) -> Bool { leader_of(@view()) == @id() }
 
 // Takes an order from a station.
 pub fn Replica.submit(edit self, order: Order, now: Duration) -> List<Envelope> {
+  claim @now == now
+
+  // A station's next order starts to wait at once.
+  claim if order.number == (old @pool).arrivals[Int(order.station)].size {
+    @pool.arrivals[Int(order.station)].get(order.number) == Arrival { order, at: now }
+  }
+
   @now = now
   @share([order])
   replace(edit @outbox, [])
@@ -97,6 +112,26 @@ pub fn Replica.receive(
   message: Message,
   now: Duration,
 ) -> List<Envelope> {
+  // Only the sender is timed, and only by a ping that this replica signed.
+  claim every peer in 0..replica_count {
+    if peer == from and message is :pong(ping) and ping.signer == @id() {
+      @monitor.pings[peer].last() == now - ping.statement.sent_at
+    } else {
+      identical(@monitor.pings[peer], (old @monitor).pings[peer])
+    }
+  }
+
+  // A report only speaks for its sender, and its wait only counts in the view that it's about.
+  claim every id in 0..replica_count {
+    if id == from and message is :report(view, report) {
+      @takes_report(id, view, report, old self)
+    } else {
+      @keeps_report(id, old self)
+    }
+  }
+
+  claim @now == now
+
   @now = now
   match message {
     :orders(orders) => @share(orders)
@@ -131,6 +166,9 @@ pub fn Replica.tick(edit self, now: Duration) -> List<Envelope> {
   claim if now >= old @next_heartbeat and @view() == old @view() {
     (old @watch()).is_reported_in(result, @id(), now)
   }
+
+  claim identical(@monitor.pings, (old @monitor).pings)
+  claim @now == now
 
   @now = now
   if @is_leader() { @propose() }

@@ -25,6 +25,14 @@ spec fn Watch.has_noted(self, length: Duration, now: Duration) -> Bool {
   any note in @notes { note.0 == now and note.1.length >= length }
 }
 
+pub spec fn Watch.is_running(self, wait: Wait, now: Duration) -> Bool {
+  any station in 0..station_count {
+    any number, arrival in @arrivals[station] {
+      arrival.order == wait.order and @wait_of(station, number, now) == wait.length
+    }
+  }
+}
+
 pub spec fn Watch.has_noted_every_wait(self, now: Duration) -> Bool {
   every station in 0..station_count {
     every number in 0..@arrivals[station].size {
@@ -41,8 +49,19 @@ pub spec fn Watch.follows(self, earlier: Watch, now: Duration) -> Bool {
     and (every station in 0..station_count {
       earlier.arrivals[station].is_prefix_of(@arrivals[station])
     })
+    and @starts_waits_at(now, earlier)
     and if @view == earlier.view {
       (earlier.since is none or @since == earlier.since) and @keeps_waits_of(earlier, now)
+    }
+}
+
+// Whatever has started since an earlier state is timed from now, neither sooner nor later.
+spec fn Watch.starts_waits_at(self, now: Duration, earlier: Watch) -> Bool {
+  (@since is none or @since == now or (@view == earlier.view and @since == earlier.since))
+    and every station in 0..station_count {
+      every number in earlier.arrivals[station].size..@arrivals[station].size {
+        @arrivals[station][number].at == now
+      }
     }
 }
 
@@ -124,6 +143,7 @@ proof fn covers_earlier_waits(earlier: Watch, later: Watch, longest: Wait?, now:
 
 pub proof fn Watch.goes_on_with(self, arrivals: [List<Arrival>; station_count], now: Duration) {
   require every station in 0..station_count { @arrivals[station].is_prefix_of(arrivals[station]) }
+  require Watch { ..self, arrivals }.starts_waits_at(now, self)
 
   claim Watch { ..self, arrivals }.follows(self, now)
 }

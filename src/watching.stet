@@ -46,13 +46,37 @@ fn Replica.served(self) -> Counts {
 fn Replica.note_oldest_wait(edit self) {
   claim @watch().has_noted_every_wait(@now)
 
+  // It notes no wait but one that's really running.
+  claim every note in @monitor.waits.items() {
+    (old @monitor).waits.items().has(note) or (note.0 == @now and @watch().is_running(note.1, @now))
+  }
+
   watched_since = @term.watched_since else return
   oldest = @pool.oldest_waiting(@served()) else return
   wait = Wait { order: oldest.order, length: @now - max(oldest.at, watched_since) }
   @monitor.note_wait(wait, @now)
 }
 
+spec fn Replica.takes_report(
+  self,
+  id: ReplicaId,
+  view: View,
+  report: Report,
+  earlier: Replica,
+) -> Bool {
+  @measurements().reports[id]
+    == report.carried(view, earlier.view()).carried(earlier.view(), @view())
+}
+
+spec fn Replica.keeps_report(self, id: ReplicaId, earlier: Replica) -> Bool {
+  @takes_report(id, earlier.view(), earlier.measurements().reports[id], earlier)
+}
+
 fn Replica.on_report(edit self, from: ReplicaId, view: View, report: Report) {
+  claim every id in 0..replica_count {
+    if id == from { @takes_report(id, view, report, old self) } else { @keeps_report(id, old self) }
+  }
+
   // Round trips hold in any view, but a wait is about one leader.
   @monitor.hear(from, if view == @view() { report } else { Report { ..report, longest: none } })
   if @monitor.conviction() is some(grounds) { @accuse(:slow, grounds) }
