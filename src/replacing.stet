@@ -2,12 +2,22 @@
 part of replica
 
 fn Replica.on_accusation(edit self, vote: Signed<Accusation>) {
+  // The third replica's accusation ends the view.
+  claim if vote.statement.view == old @view() {
+    earlier = (old @term).accusations.signers_of(vote.statement)
+    if earlier.with_item_at(vote.signer, true).count(has_signed => has_signed) >= quorum {
+      @view() > old @view()
+    }
+  }
+
   if vote.statement.view != @view() { return }
   @term.accusations.add(vote)
   if @term.accusations.certificate(vote.statement) is some(mandate) { @on_replacement(mandate) }
 }
 
 fn Replica.on_replacement(edit self, mandate: Certificate<Accusation>) {
+  claim @view() == max(old @view(), mandate.statement.view + 1)
+
   if mandate.statement.view < @view() { return }
   handover = @voter.enter(mandate)
   @term = Term {}

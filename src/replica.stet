@@ -12,7 +12,8 @@ import ./monitor { Measurements, Monitor, Policy, Report, Wait }
 import ./orders { Counts, Order, count_from, no_orders, per_station, station_count }
 import ./pool { Arrival, Pool }
 import ./signatures { Certificate, Signed, SigningKey, Tally }
-import ./voter { Voter, starting_point }
+import ./thresholds { has_honest_witnesses }
+import ./voter { Voter, is_fork, starting_point }
 import ./waiting { Watch }
 
 // Pings and reports are sent this often, and so is whatever may have been lost.
@@ -62,6 +63,12 @@ pub type Replica {
   claim every method except [submit, receive, tick] {
     @now == old @now and (old @outbox).is_prefix_of(@outbox)
   }
+  // It only accuses a leader on reports that convict it whoever lies, or on a fork that it signed.
+  claim every charge in @charges { charge.view <= @view() }
+  claim if @charges.last() is some(charge) and charge.view == @view() {
+    @has_cause(charge.offense, charge.grounds)
+  }
+  claim every method { (old @charges).is_prefix_of(@charges) }
   // It forgets none of its votes.
   claim every method { @voter.conduct.extends(old @voter.conduct) }
 

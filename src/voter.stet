@@ -38,6 +38,7 @@ pub type Voter {
   claim every backing in @conduct.prepares { backing.is_justified() }
   claim @conduct.backs_one_chain_per_view()
   claim @conduct.hands_over_its_commits()
+  claim if @accepted is some(proposal) { is_leaders(proposal, @view) }
   // Its state is enough for its next votes to obey them too.
   claim if @accepted is some(proposal) {
     leads_to(@chain, proposal.statement.block)
@@ -60,6 +61,27 @@ pub fn Voter.tip(self) -> BlockId? { @accepted?.statement.block }
 
 pub spec fn Voter.has_chain_in(self, tree: BlockTree) -> Bool {
   if @accepted is some(proposal) { tree.holds(proposal.statement.block, @chain) }
+}
+
+pub spec fn is_leaders(proposal: Signed<Proposal>, view: View) -> Bool {
+  proposal.signer == leader_of(view) and proposal.statement.view == view
+}
+
+// Whether a view's leader signed both, though neither block extends the other.
+pub spec fn is_fork(
+  one: Signed<Proposal>,
+  other: Signed<Proposal>,
+  view: View,
+  tree: BlockTree,
+) -> Bool {
+  first = one.statement.block
+  second = other.statement.block
+  is_leaders(one, view)
+    and is_leaders(other, view)
+    and tree.has(first)
+    and tree.has(second)
+    and not passes_through(tree.lineage(first), second)
+    and not passes_through(tree.lineage(second), first)
 }
 
 pub fn is_later(one: Prepare, other: Prepare) -> Bool {
@@ -134,6 +156,10 @@ pub fn Voter.consider(edit self, proposal: Signed<Proposal>, tree: BlockTree) ->
 
   claim if result is :accepted and old @accepted is none {
     starting_point(@view, proposal.statement.basis.value) == @start
+  }
+
+  claim if result is :fork {
+    @accepted is some(accepted) and is_fork(accepted, proposal, @view, tree)
   }
 
   block = proposal.statement.block

@@ -77,6 +77,9 @@ fn Replica.on_report(edit self, from: ReplicaId, view: View, report: Report) {
     if id == from { @takes_report(id, view, report, old self) } else { @keeps_report(id, old self) }
   }
 
+  // It acts on a conviction at once.
+  claim if @view() == old @view() and @monitor.conviction() is not none { @has_accused() }
+
   // Round trips hold in any view, but a wait is about one leader.
   @monitor.hear(from, if view == @view() { report } else { Report { ..report, longest: none } })
   if @monitor.conviction() is some(grounds) { @accuse(:slow, grounds) }
@@ -85,6 +88,8 @@ fn Replica.on_report(edit self, from: ReplicaId, view: View, report: Report) {
 // Conflicting proposals could each be prompt and yet never be committed, so they convict the leader
 // by themselves. The others get both, each with its blocks back to the fork, to see for themselves.
 fn Replica.expose_fork(edit self, rival: Signed<Proposal>) {
+  proved require @voter.accepted is some(accepted) and is_fork(accepted, rival, @view(), @tree)
+
   if not @term.fork.is_empty() { return }
   accepted = @voter.accepted else panic("a fork conflicts with an accepted proposal")
   height = @tree.fork_height(accepted.statement.block, rival.statement.block)
@@ -99,8 +104,22 @@ fn Replica.expose_fork(edit self, rival: Signed<Proposal>) {
 
 fn Replica.has_accused(self) -> Bool { @charges.last()?.view == @view() }
 
+spec fn Replica.has_cause(self, offense: Offense, grounds: Measurements) -> Bool {
+  match offense {
+    :slow => every liar in 0..replica_count {
+      has_honest_witnesses(grounds.fair(), grounds.waits(), liar)
+    }
+    :forked =>
+      @term.fork is [:proposal(one, _), :proposal(other, _)] and is_fork(one, other, @view(), @tree)
+  }
+}
+
 // An accuser goes on voting for the leader's proposals until a quorum agrees with it.
 fn Replica.accuse(edit self, offense: Offense, grounds: Measurements) {
+  proved require grounds == @measurements() and @has_cause(offense, grounds)
+
+  claim @view() > old @view() or @has_accused()
+
   if @has_accused() { return }
   @charges.push(Charge { view: @view(), at: @now, offense, grounds })
   @broadcast(:accusation(@accusation()))
@@ -108,7 +127,10 @@ fn Replica.accuse(edit self, offense: Offense, grounds: Measurements) {
 }
 
 fn Replica.accusation(self) -> Signed<Accusation> {
+  proved require @charges.last() is some(charge) and charge.view == @view()
   require @has_accused()
+
+  claim result.statement.view == @view()
 
   @key.sign(Accusation { view: @view() })
 }
