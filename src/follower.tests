@@ -1,7 +1,7 @@
-// One follower, D, is given messages at exact times, to see just what it measures and reports.
+// One follower, D, is given messages at exact times, to see just what it measures and sends.
 import ./blocks { Block, genesis }
 import ./cluster { ReplicaId, View }
-import ./messages { Accusation, Commit, Message, Ping }
+import ./messages { Accusation, Commit, Envelope, Message, Ping, Prepare }
 import ./monitor { Report, Wait }
 import ./orders { Issuer, Order, Station }
 import ./replica { Replica }
@@ -17,11 +17,16 @@ fn Follower.order(edit self, station: Station, at: Duration) -> Order {
   order
 }
 
-fn Follower.hear(edit self, from: ReplicaId, message: Message, at: Duration) {
-  _ = @replica.receive(from, message, at)
+fn Follower.hear(
+  edit self,
+  from: ReplicaId,
+  message: Message,
+  at: Duration,
+) -> ignorable List<Envelope> {
+  @replica.receive(from, message, at)
 }
 
-fn Follower.enter(edit self, view: View, at: Duration) {
+fn Follower.enter(edit self, view: View, at: Duration) -> ignorable List<Envelope> {
   @hear(2, :replacement(certify(Accusation { view: view - 1 })), at)
 }
 
@@ -32,6 +37,11 @@ fn Follower.report(edit self, at: Duration) -> Report {
   }
 
   panic("a heartbeat is due")
+}
+
+// The peers that are sent this message, once for each copy.
+fn receivers(envelopes: [Envelope], message: Message) -> List<ReplicaId> {
+  envelopes.filter(envelope => envelope.message == message).map(envelope => envelope.to)
 }
 
 test "proposals for other stations don't restart a neglected order's wait" {
@@ -94,6 +104,23 @@ test "a pong is only timed if it returns this replica's own ping" {
   expect follower.report(100ms).round_trips == [unknown, timed, unknown, 0s]
 }
 
+// If the pong went to the ping's signer, a liar could stretch honest round trips with old pings.
+test "a ping is answered to its sender, whoever signed it" {
+  var follower = Follower {}
+  ping = issue_key(each(0..3)).sign(Ping { sent_at: 0s })
+  expect follower.hear(0, :ping(ping), 1h) == [Envelope { to: 0, message: :pong(ping) }]
+}
+
+test "a ping goes out every 100ms, with the time that it was sent" {
+  var follower = Follower {}
+  for step in 0..=30 {
+    now = step * 10ms
+    sent = follower.replica.tick(now)
+    peers: List<ReplicaId> = if step % 10 == 0 { [0, 1, 2] } else { [] }
+    expect receivers(sent, :ping(issue_key(3).sign(Ping { sent_at: now }))) == peers
+  }
+}
+
 test "a new leader's clock starts at the third handover, and a late one doesn't restart it" {
   var follower = Follower {}
   order = follower.order(:harbor, 0ms)
@@ -115,4 +142,80 @@ test "a new leader's clock starts at its proposal, if that comes before the hand
   follower.hear(1, :proposal(proposal(1, genesis, basis), []), 30ms)
   for late in basis { follower.hear(late.signer, :handover(late, []), 90ms) }
   expect follower.report(100ms).longest == Wait { order, length: 70ms }
+}
+
+test "the clock starts just as the new leader is sent the three handovers" {
+  var follower = Follower {}
+  basis = [handover(3, 1), handover(0, 1), handover(2, 1)]
+  entering = follower.enter(1, 10ms)
+  expect receivers(entering, :replacement(certify(Accusation { view: 0 }))) == [0, 1, 2]
+  expect receivers(entering, :handover(basis[0], [])) == [0, 1, 2]
+  expect follower.hear(0, :handover(basis[1], []), 20ms).is_empty()
+  expect follower.hear(2, :handover(basis[2], []), 30ms)
+    == basis.map(held => Envelope { to: 1, message: :handover(held, []) })
+
+  repeated = follower.replica.tick(100ms)
+  expect basis.all(held => receivers(repeated, :handover(held, [])) == [0, 1, 2])
+}
+
+test "a conviction gets one vote, which stands after the waits have ended" {
+  var follower = Follower {}
+  slow = Report { fair: 40ms, longest: Wait { order: follower.order(:harbor, 0ms), length: 41ms } }
+  vote = Message.accusation(issue_key(3).sign(Accusation { view: 0 }))
+  for from in 0..2 {
+    expect follower.hear(from, :report(0, slow), 50ms).is_empty()
+  }
+
+  expect receivers(follower.hear(2, :report(0, slow), 50ms), vote) == [0, 1, 2]
+  expect follower.hear(2, :report(0, slow), 60ms).is_empty()
+
+  for from in 0..3 { follower.hear(from, :report(0, Report { fair: 40ms }), 70ms) }
+  expect receivers(follower.replica.tick(100ms), vote) == [0, 1, 2]
+  expect follower.replica.charges.map(charge => charge.at) == [50ms]
+}
+
+test "both sides of a fork are shown to the others, at once and at each heartbeat" {
+  var follower = Follower {}
+  sides = [Station.intake, :harbor].map(station => {
+    block = Block.new(genesis, [follower.order(station, 0ms)])
+    Message.proposal(proposal(0, block.id), [block])
+  })
+
+  follower.hear(0, sides[0], 10ms)
+  for sent in [follower.hear(1, sides[1], 20ms), follower.replica.tick(100ms)] {
+    expect sides.all(side => receivers(sent, side) == [0, 1, 2])
+  }
+}
+
+test "a follower's rival proposal doesn't count as the leader's fork" {
+  var follower = Follower {}
+  block = Block.new(genesis, [follower.order(:intake, 0ms)])
+  rival = Block.new(genesis, [follower.order(:harbor, 0ms)])
+  follower.hear(0, :proposal(proposal(0, block.id), [block]), 10ms)
+  framing = issue_key(2).sign(proposal(0, rival.id).statement)
+  expect follower.hear(2, :proposal(framing, [rival]), 20ms).is_empty()
+}
+
+test "every block in a proposal gets a vote, and a decision is passed on" {
+  var follower = Follower {}
+  first = Block.new(genesis, [follower.order(:intake, 0ms)])
+  second = Block.new(first.id, [follower.order(:intake, 0ms)])
+  sent = follower.hear(0, :proposal(proposal(0, second.id), [first, second]), 10ms)
+  for block in [first.id, second.id] {
+    expect receivers(sent, :prepare(issue_key(3).sign(Prepare { view: 0, block }))) == [0, 1, 2]
+  }
+
+  decision = Message.decision(certify(Commit { view: 0, block: second.id }), [])
+  expect receivers(follower.hear(1, decision, 20ms), decision) == [0, 1, 2]
+  expect follower.hear(2, decision, 30ms).is_empty()
+}
+
+test "a peer is asked for missing blocks once in a heartbeat" {
+  var follower = Follower {}
+  missing = Block.new(genesis, [follower.order(:intake, 0ms)])
+  bare = Message.proposal(proposal(0, missing.id), [])
+  request: List<Envelope> = [Envelope { to: 1, message: :behind(0) }]
+  expect follower.hear(1, bare, 10ms) == request and follower.hear(1, bare, 20ms).is_empty()
+  _ = follower.replica.tick(100ms)
+  expect follower.hear(1, bare, 110ms) == request
 }
