@@ -19,15 +19,49 @@ pub type Block {
   claim @id == genesis or @id.height == @parent.height + 1
 
 pub fn Block.new(parent: BlockId, take orders: List<Order>) -> Block {
+  claim result.parent == parent and result.orders.value == orders
+  claim result.id.digest == sha256.sha256(contents_of(parent, orders))
+
+  id = BlockId { height: parent.height + 1, digest: sha256.sha256(contents_of(parent, orders)) }
+  Block { id, parent, orders: Frozen.of(orders) }
+}
+
+// The bytes that a block's id is the hash of.
+fn contents_of(parent: BlockId, orders: [Order]) -> List<u8> {
+  claim spells_block(result, parent, orders)
+
   var contents = copy parent.digest[..]
   contents.put_be64(u64(parent.height))
-  for order in orders {
+  for at, order in orders {
+    invariant spells_block(contents, parent, orders[..at])
+
     contents.extend([u8(Int(order.station)), u8(Int(order.action))])
     contents.put_be64(u64(order.number))
   }
 
-  id = BlockId { height: parent.height + 1, digest: sha256.sha256(contents) }
-  Block { id, parent, orders: Frozen.of(orders) }
+  contents
+}
+
+spec fn spells_block(bytes: [u8], parent: BlockId, orders: [Order]) -> Bool {
+  bytes.size == 40 + 10 * orders.size
+    and bytes[..32] == parent.digest
+    and big_endian(bytes[32..40]) == parent.height
+    and every at, order in orders { spells_order(bytes[40 + 10 * at..50 + 10 * at], order) }
+}
+
+spec fn spells_order(bytes: [u8], order: Order) -> Bool {
+  bytes.size == 10
+    and bytes[0] == Int(order.station)
+    and bytes[1] == Int(order.action)
+    and big_endian(bytes[2..]) == order.number
+}
+
+// Different blocks have different contents, so they can only share an id if SHA-256 collides.
+pub proof fn contents_tell_blocks_apart(one: Block, other: Block) {
+  claim if contents_of(one.parent, one.orders.value)
+      == contents_of(other.parent, other.orders.value) {
+    one.parent == other.parent and one.orders.value == other.orders.value
+  }
 }
 
 // The counts once `orders` have followed `before`, or none if any is out of its station's sequence.

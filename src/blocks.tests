@@ -26,6 +26,15 @@ test "the same orders in other positions make another block" {
   expect Block.new(genesis, [one, other]).id != Block.new(genesis, [other, one]).id
 }
 
+test "a block's id depends on its parent, and on each order's number" {
+  var issuer = Issuer.new()
+  [first, _, third] = List.filled_by(3, _ => issuer.issue(:intake)) else panic("it has three")
+  block = Block.new(genesis, [first])
+  rival = Block.new(genesis, [third])
+  expect block.id != rival.id
+  expect Block.new(block.id, [third]).id != Block.new(rival.id, [third]).id
+}
+
 // Each block grows from one of the latest few, so the tree is deep and has forks.
 test "a block extends just those whose orders it starts with" (seed: u32) {
   var rng = random.new(seed), tree = BlockTree.new()
