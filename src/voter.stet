@@ -147,11 +147,11 @@ pub fn Voter.consider(edit self, proposal: Signed<Proposal>, tree: BlockTree) ->
     proposal.signer == leader_of(@view)
       and proposal.statement.view == @view
       and starting_point(@view, proposal.statement.basis.value) is some(start)
-      and tree.extends(proposal.statement.block, start)
+      and passes_through(tree.lineage(proposal.statement.block), start)
   }
 
   claim if result is :accepted and (old self).tip() is some(tip) {
-    tree.extends(proposal.statement.block, tip)
+    passes_through(tree.lineage(proposal.statement.block), tip)
   }
 
   claim if result is :accepted and old @accepted is none {
@@ -190,7 +190,7 @@ pub fn Voter.prepare(edit self, block: BlockId, tree: BlockTree) -> Signed<Prepa
     vote.statement == Prepare { view: @view, block }
       and block.height >= @start.height
       and @tip() is some(tip)
-      and tree.extends(tip, block)
+      and passes_through(tree.lineage(tip), block)
   }
 
   if block.height < @start.height or not tree.extends(try @tip(), block) { return none }
