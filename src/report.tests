@@ -1,4 +1,5 @@
 import ./monitor { Report, Wait }
+import ./network { Conditions }
 import ./orders { Issuer }
 import ./simulation { Scenario, run }
 
@@ -51,4 +52,27 @@ test "the listing puts a replacement after the orders that were committed before
     "{before}. {history.orders[before - 1]}\n  (B replaces A)\n  {before + 1}. "
   )
   expect lines.lines().size == history.orders.size + 2
+}
+
+test "a replacement shows each voter's own figures, and the reports that the first one held" {
+  history = run(Scenario {
+    fault: Fault { replica: 0, misconduct: :stall(900ms), from: 300ms },
+    length: 1s,
+    conditions: Conditions { loss: 30 },
+  })
+
+  section = replacement_section(history.replacements[0], history)
+  charges = history.charges.filter(((_, charge)) => charge.view == 0)
+  expect charges.size == 3
+  for (id, charge) in charges {
+    waited = charge.grounds.reports.map(report => report.longest?.length else 0s).sorted()[1]
+    allowed = charge.grounds.reports.map(report => report.fair).sorted()[2]
+    figures = "the turnaround was {milliseconds(waited)}, and the limit {milliseconds(allowed)}"
+    expect waited > allowed
+    expect section.contains("{replica_name(id)} voted at {moment(charge.at)}: {figures}.\n")
+  }
+
+  (first, charge) = charges[0]
+  expect charges[2].1.grounds != charge.grounds  // So it matters whose are shown.
+  expect section.ends_with(measurements_table(first, charge.grounds, "when it voted"))
 }

@@ -34,6 +34,20 @@ test "a seed repeats its run" {
   expect run(scenario).service != run(Scenario { ..scenario, seed: 2 }).service
 }
 
+test "the run with a timeout gets the same orders at the same times" {
+  scenario = scenario_with(:stall(900ms), seed: 1)
+  timed = run(Scenario { ..scenario, policy: :fixed(1s) })
+  expect timed.service.map(service => service.issued_at)
+    == run(scenario).service.map(service => service.issued_at)
+}
+
+test "the faulty replica's own ledger is left out of the history" {
+  faulty = each(0..4)
+  history = run(scenario_with(:frame, seed: 1, replica: faulty))
+  expect history.ledger_sizes[faulty] == 0
+  expect_complete(history, faulty)
+}
+
 test "a leader that's cut off is replaced, and catches up later" (seed: u32) {
   conditions = Conditions { outages: [Outage { replica: 0, from: 300ms, until: 1s }] }
   history = run(Scenario { conditions, length: 1s, seed })
