@@ -128,6 +128,11 @@ pub fn Replica.receive(
     }
   }
 
+  // A ping is answered to its sender alone, so a replayed one can't stretch another's round trips.
+  claim if message is :ping(ping) {
+    result == old @outbox + [Envelope { to: from, message: :pong(ping) }]
+  }
+
   // A report only speaks for its sender, and its wait only counts in the view that it's about.
   claim every id in 0..replica_count {
     if id == from and message is :report(view, report) {

@@ -31,7 +31,11 @@ fn Replica.measure(edit self) {
   @on_report(@id(), @view(), report)
 }
 
-fn Replica.ping(self) -> Signed<Ping> { @key.sign(Ping { sent_at: @now }) }
+fn Replica.ping(self) -> Signed<Ping> {
+  claim result.signer == @id() and result.statement.sent_at == @now
+
+  @key.sign(Ping { sent_at: @now })
+}
 
 // The orders that no longer wait on the leader: those that are committed, or that it has proposed.
 fn Replica.served(self) -> Counts {
