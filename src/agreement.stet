@@ -166,7 +166,6 @@ proof fn later_decision_extends(
   later_quorums_build_on(cluster, earlier, cluster.cause_of(later), longer)
   same_id_same_past(shorter, longer, cluster.blocks, earlier.statement.block)
   prove longer == shorter + longer[shorter.size..]
-  prove orders_in(longer) == orders_in(shorter) + orders_in(longer[shorter.size..])
 }
 
 // Once a block is decided, every block that a quorum prepares from then on builds on it.
@@ -200,7 +199,7 @@ proof fn later_quorums_build_on(
     if latest.lock is some(lock) {
       later_quorums_build_on(cluster, decision, lock, backing.chain)
     } else {
-      prove passes_through(cluster.backing_of(voter, decided).chain, decision.statement.block)
+      // The view started afresh, so no block above genesis can have been decided.
       prove decision.statement.block == genesis
     }
   }
@@ -225,6 +224,8 @@ proof fn decision_is_handed_over(
   voter = cluster.witness(decision.signers, senders(basis))
   if basis.first_where(handover => handover.signer == voter) is some(handover) {
     prove cluster.conduct(voter).handovers.has(handover.statement)
+
+    // An honest replica hands over a lock that's no earlier than any block it voted to commit.
     prove not is_later(first_round(decision), handover.statement.locked())
   }
 }

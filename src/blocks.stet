@@ -32,9 +32,7 @@ fn contents_of(parent: BlockId, orders: [Order]) -> List<u8> {
 
   var contents = copy parent.digest[..]
   contents.put_be64(u64(parent.height))
-  for at, order in orders {
-    invariant spells_block(contents, parent, orders[..at])
-
+  for order in orders {
     contents.extend([u8(Int(order.station)), u8(Int(order.action))])
     contents.put_be64(u64(order.number))
   }

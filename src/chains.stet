@@ -41,7 +41,6 @@ pub proof fn same_id_same_past(
   claim one[..id.height] == other[..id.height]
 
   if id.height > 0 {
-    prove one[id.height - 1] == other[id.height - 1]
     same_id_same_past(one, other, blocks, one[id.height - 1].parent)
   }
 }

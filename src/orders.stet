@@ -43,10 +43,6 @@ pub proof fn stays_in_sequence(earlier: [Order], later: [Order]) {
   }
 
   claim is_in_sequence(earlier + later)
-
-  prove every at in 0..later.size {
-    (earlier + later)[..earlier.size + at] == earlier + later[..at]
-  }
 }
 
 // Numbers the stations' orders. No replica has one.

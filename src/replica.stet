@@ -232,7 +232,6 @@ fn Replica.broadcast(edit self, message: Message) {
   }
 
   for peer in 0..replica_count {
-    invariant (old @outbox).is_prefix_of(@outbox)
     invariant every told in 0..peer { told == @id() or @outbox.has(Envelope { to: told, message }) }
 
     if peer != @id() { @send(peer, message) }

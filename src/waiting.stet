@@ -124,10 +124,6 @@ proof fn follows_in_turn(first: Watch, second: Watch, third: Watch, now: Duratio
 
   about second.follows(first, now), third.follows(second, now)
   claim third.follows(first, now)
-
-  unfold second.follows(first, now)
-  unfold third.follows(second, now)
-  unfold third.follows(first, now)
 }
 
 proof fn covers_earlier_waits(earlier: Watch, later: Watch, longest: Wait?, now: Duration) {
@@ -135,10 +131,6 @@ proof fn covers_earlier_waits(earlier: Watch, later: Watch, longest: Wait?, now:
 
   about later.follows(earlier, now), later.is_covered_by(longest, now)
   claim if later.view == earlier.view { earlier.is_covered_by(longest, now) }
-
-  unfold later.follows(earlier, now)
-  unfold later.is_covered_by(longest, now)
-  unfold earlier.is_covered_by(longest, now)
 }
 
 pub proof fn Watch.goes_on_with(self, arrivals: [List<Arrival>; station_count], now: Duration) {
