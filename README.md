@@ -52,24 +52,57 @@ The design follows Prime (Amir, Coan, Kirsch and Lane), and tolerates one faulty
 A replica's rules are in src/replica.stet and its parts, with the judging in src/thresholds.stet and
 the voting in src/voter.stet. The faults are in src/hosts.stet. Signatures are simulated by types
 that only a key's holder can make. A liar that floods the others to exhaust them isn't dealt with.
+The modules agreement, chains, conduct and waiting are only for proofs, and none of their code runs.
 
 ## What's proved
-- Whatever a replica is sent, an order that it has committed keeps its position in its ledger.
-- A replica only leaves a leader on a certificate of three replicas' accusations, and a vote counts
-  for its own signer alone.
+These hold whatever a replica is sent, in any order, so long as at most one replica is faulty.
+
+**Committed orders**
+- Two honest replicas never have different orders at one position (src/agreement.stet). The proof
+  takes two things as given: that nobody forges an honest replica's vote, and that no two of the
+  blocks have the same hash. The first rests on the types in src/signatures.stet and on who may get
+  a key. The second rests on SHA-256, since the hashed bytes are proved to tell blocks apart.
+- An order that a replica has committed keeps its position. It's there once, after all of its
+  station's earlier orders.
+
+**Waits**
+- At each heartbeat, a replica sends every peer a wait that's at least that of its oldest unserved
+  order, at any station, and of any wait that ended in the last half second. This leaves out a
+  heartbeat at which the leader is replaced. An order is served once it's committed, or is in a
+  proposal that the replica has accepted.
+- A new leader's clock starts when the replica holds three handovers, or accepts its proposal. While
+  it leads, nothing restarts that clock or an order's wait.
+- A replica only notes a wait that an order really had, and only under the present leader. A wait
+  that's reported in another view, or is left from the last one, doesn't count.
+
+**One liar**
 - Whichever replica lies, reports only convict a leader if two of the others each waited longer than
   two of the others call fair. They always convict if all three waited longer than any of the three
-  calls fair. No one peer's pongs can move a fair turnaround outside what the other two peers' give.
-- The order that's picked to time the leader is the oldest of those not yet served, at any station.
-- The voting rules, one by one: an accepted proposal is the leader's and extends the last one and
-  the latest lock of three handovers, a commit vote leaves a lock, and that lock is handed over and
-  never goes back. Working out which block extends which is only tested.
+  calls fair. A report only speaks for the replica that sent it.
+- A pong only times its sender, and only if it returns the replica's own ping. A ping is answered to
+  its sender alone. No one peer's pongs can move a fair turnaround outside what the other two
+  peers' give.
+- An honest replica only accuses a leader on such a conviction, or on two conflicting proposals
+  that the leader signed. When a report convicts the leader, it decides to accuse at once.
+- A replica leaves a leader when it has counted three replicas' accusations, or is shown a
+  certificate of them, and never otherwise. A vote counts for its own signer alone.
+
+The proofs believe what they're told of the time and of who sent a message. They don't say that
+anything is ever committed, or that a replica never panics.
+
+## What's checked as it runs
+- A replica panics if a decision conflicts with its ledger, or if its pool sees time run backward.
+- Each run compares the honest replicas' ledgers, and exits with 1 if they differ.
 
 ## What's only tested
-- That honest replicas all commit the same sequence. Tests try this against an adversary that votes
-  for everything, forks, and loses, delays and replays messages. Every run checks it too.
-- Taking the measurements, reading the figures out of reports, working out which orders have been
-  served, and acting on a conviction.
-- That a leader which stalls, favors, forks or crashes is replaced, and that a framed one isn't.
-- That every order is committed once, in its station's sequence, despite loss and outages.
-- The simulated network, the options and the printed report.
+- That a leader which stalls, favors, forks or crashes is replaced, and that an honest one on a
+  steady network isn't, even if it's framed.
+- That every order is committed, despite loss and outages. Tests also try this against an adversary
+  that votes for everything, forks, and loses, delays and replays messages.
+- That heartbeats come every 100ms, and that orders, proposals, votes and handovers are passed on
+  and repeated.
+- That a report goes out with its fair turnaround as it was worked out, and with no longer a wait
+  than was noted. That an old wait or round trip is forgotten.
+- The simulated network and faults, the options and the printed report.
+
+That only a station can issue an order is kept by types, and by the limits in package.stet.

@@ -28,6 +28,7 @@ claim never uses SigningKey.sign except [
   Host.frame,
 ]
 
+// Every wait comes from the one function that's proved to note only real ones.
 claim never uses Monitor.note_wait except [Replica.note_oldest_wait]
 
 type Kind =

@@ -41,6 +41,7 @@ pub type Replica {
 }
   // Whatever a replica is sent, an order that it has committed keeps its position.
   claim every method { (old @ledger.orders).is_prefix_of(@ledger.orders) }
+  // Its tree has the chains that it has committed and accepted.
   claim @tree.holds(@ledger.head(), @ledger.chain) and @voter.has_chain_in(@tree)
   // The leader's clock runs once it has been sent a quorum's handovers, or has made a proposal.
   claim (@term.watched_since is not none)
@@ -56,14 +57,15 @@ pub type Replica {
   claim every method except [receive, on_report] {
     every id in 0..replica_count { id == @id() or @keeps_report(id, old self) }
   }
-  // Its own changes only at a heartbeat.
+  // Its own report changes only at a heartbeat.
   claim every method except [receive, on_report, tick, heartbeat, measure] {
     @keeps_report(@id(), old self)
   }
+  // Time stands still while it handles one input, and no message that it has queued is dropped.
   claim every method except [submit, receive, tick] {
     @now == old @now and (old @outbox).is_prefix_of(@outbox)
   }
-  // It only accuses a leader on reports that convict it whoever lies, or on a fork that it signed.
+  // It only accuses a leader on reports that convict it whoever lies, or on conflicting proposals.
   claim every charge in @charges { charge.view <= @view() }
   claim if @charges.last() is some(charge) and charge.view == @view() {
     @has_cause(charge.offense, charge.grounds)

@@ -114,6 +114,7 @@ spec fn is_at_least(longest: Wait?, length: Duration) -> Bool {
   longest is some(wait) and wait.length >= length
 }
 
+// These let the prover join a method's steps together, without opening `follows`.
 proof fn follows_itself(watch: Watch, now: Duration) {
   about watch.follows(watch, now)
   claim watch.follows(watch, now)
@@ -133,6 +134,7 @@ proof fn covers_earlier_waits(earlier: Watch, later: Watch, longest: Wait?, now:
   claim if later.view == earlier.view { earlier.is_covered_by(longest, now) }
 }
 
+// New orders disturb no wait.
 pub proof fn Watch.goes_on_with(self, arrivals: [List<Arrival>; station_count], now: Duration) {
   require every station in 0..station_count { @arrivals[station].is_prefix_of(arrivals[station]) }
   require Watch { ..self, arrivals }.starts_waits_at(now, self)
