@@ -200,7 +200,9 @@ proof fn later_quorums_build_on(
       later_quorums_build_on(cluster, decision, lock, backing.chain)
     } else {
       // The view started afresh, so no block above genesis can have been decided.
-      prove decision.statement.block == genesis
+      prove decision.statement.block == genesis by {
+        prove passes_through(cluster.backing_of(voter, decided).chain, decision.statement.block)
+      }
     }
   }
 
