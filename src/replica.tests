@@ -1,7 +1,7 @@
 import ./adversary { Adversary }
 import ./bench { Bench, Post }
 import ./blocks { genesis }
-import ./samples { handover }
+import ./samples { certify, handover }
 import ./signatures { issue_key }
 
 test "an order that's handed to any replica is committed by all" {
@@ -146,6 +146,35 @@ test "a replacement recovers from a blackout that begins at any message" {
 
   bench.run(1s, post => not post.involves(0))
   expect [1, 2, 3].all(id => bench.committed(id) == [order])
+}
+
+// Shows every replica that a quorum has accused this view's leader.
+fn Bench.depose(edit self, view: View) {
+  message = Message.replacement(certify(Accusation { view }))
+  for to in 0..replica_count {
+    @deliver(Post { from: (to + 1) % replica_count, to, message })
+  }
+}
+
+test "a lock on a block that was never committed doesn't hold up a later leader" {
+  // Only D locks A's block, and C never gets it.
+  var bench = Bench.new()
+  first = bench.order(:harbor, via: 0)
+  bench.run(
+    10ms,
+    post => not post.involves(2) and (post.to == 3 or post.message is not :prepare(_)),
+  )
+
+  // B starts without D's handover, and commits another block at that height.
+  second = bench.order(:intake, via: 1)
+  bench.depose(0)
+  bench.run(50ms, post => not post.involves(3))
+  expect bench.committed(2) == [second, first]
+
+  // B crashes, so C can't start without D's handover.
+  third = bench.order(:hilltop, via: 2)
+  bench.run(1s, post => not post.involves(1))
+  expect [0, 2, 3].all(id => bench.committed(id) == [second, first, third])
 }
 
 // B and C commit their branch with the leader's help, so they have no use for D's. Unless D shows

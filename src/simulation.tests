@@ -138,6 +138,24 @@ test "a leader that forks is replaced" (seed: u32) {
   expect_complete(history, faulty: 0)
 }
 
+// In this run, a block is locked and then dropped, and one replica never receives it.
+test "the other three go on after a crash, though losses left one with a lock on a dead branch" {
+  outages: List<Outage> = [
+    Outage { replica: 0, from: 461ms, until: 1415ms },
+    Outage { replica: 2, from: 1508ms, until: 2138ms },
+  ]
+
+  history = run(Scenario {
+    fault: Fault { replica: 1, misconduct: :crash, from: 2160ms },
+    conditions: Conditions { extra_delays: [59ms, 0s, 0s, 0s], loss: 60, outages },
+    length: 2371ms,
+    order_interval: 20ms,
+    seed: 20064,
+  })
+
+  expect_complete(history, faulty: 1)
+}
+
 type Conduct = stall | favor | fork | frame | crash
 type Loss = Int where 0 <= it <= 40
 type Tenths = Int where 0 <= it <= 15
