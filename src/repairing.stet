@@ -37,6 +37,8 @@ fn Replica.block_messages(self, above: Size?) -> List<Message> {
 }
 
 fn Replica.chain_if_asked(self, block: BlockId, above: Size?) -> List<Block> {
+  claim if above is some(height) { @bridges(result, height, block) }
+
   if above is some(height) { @tree.chain(block, above: height) } else { [] }
 }
 

@@ -220,7 +220,16 @@ fn Replica.obtain(edit self, from: ReplicaId, wanted: BlockId, blocks: [Block]) 
   false
 }
 
+// Whether a peer that has this replica's ledger up to `height` can follow `blocks` to `wanted`.
+spec fn Replica.bridges(self, blocks: [Block], height: Int, wanted: BlockId) -> Bool {
+  shared = wanted.height - blocks.size
+  0 <= shared <= min(height, @ledger.chain.size)
+    and @tree.lineage(wanted) == @ledger.chain[..shared] + blocks
+}
+
 fn Replica.uncommitted(self, block: BlockId) -> List<Block> {
+  claim @bridges(result, @ledger.head().height, block)
+
   @tree.chain(block, above: @ledger.head().height)
 }
 

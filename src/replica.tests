@@ -1,6 +1,7 @@
 import ./adversary { Adversary }
 import ./bench { Bench, Post }
 import ./blocks { genesis }
+import ./orders { Station }
 import ./samples { certify, handover }
 import ./signatures { issue_key }
 
@@ -175,6 +176,57 @@ test "a lock on a block that was never committed doesn't hold up a later leader"
   third = bench.order(:hilltop, via: 2)
   bench.run(1s, post => not post.involves(1))
   expect [0, 2, 3].all(id => bench.committed(id) == [second, first, third])
+}
+
+// One leader's time in office: who is cut off, and how far its block gets among the rest.
+type Reign { absent: ReplicaId, reach: Reach }
+type Reach = proposed | locked_by(ReplicaId) | committed_by(ReplicaId) | committed
+type Reigns = List<Reign> where 1 <= it.size <= 6
+
+fn Reign.delivers(self, post: Post) -> Bool {
+  not post.involves(@absent) and match (@reach, post.message) {
+    (:proposed, :prepare(_)) => false
+    (:locked_by(id), :prepare(_)) => post.to == id
+    (:committed_by(id), :commit(_) | :decision(_, _)) => post.to == id
+    else => true
+  }
+}
+
+// Each leader tries to commit one more order. Then the last of them crashes, and the network heals.
+fn expect_recovery_after(reigns: [Reign]) {
+  var bench = Bench.new()
+  crashed = leader_of(reigns.size - 1)
+  survivors: List<ReplicaId> = List.filled_by(3, step => (crashed + 1 + step) % replica_count)
+  for view, reign in reigns {
+    if view > 0 { bench.depose(view - 1) }
+
+    // Taking the stations backward makes each leader's block conflict with the last one's.
+    via = survivors.first_where(id => id != reign.absent) else panic("only one is absent")
+    bench.order(Station.all[station_count - 1 - view % station_count], via)
+    bench.run(20ms, post => reign.delivers(post))
+  }
+
+  bench.run(500ms, post => not post.involves(crashed))
+  bench.order(:intake, via: survivors[0])
+  bench.run(500ms, post => not post.involves(crashed))
+  all = bench.committed(survivors[0])
+  expect all.size == reigns.size + 1 and survivors.all(id => bench.committed(id) == all)
+}
+
+fn each_reign() -> Reign {
+  id: ReplicaId = each(0..4)
+  Reign {
+    absent: each(0..4),
+    reach: each(Reach.proposed, :locked_by(id), :committed_by(id), :committed),
+  }
+}
+
+test "three replicas go on, whatever two leaders left half done" {
+  expect_recovery_after([each_reign(), each_reign()])
+}
+
+test "three replicas go on, whatever a longer line of leaders left half done" (reigns: Reigns) {
+  expect_recovery_after(reigns)
 }
 
 // B and C commit their branch with the leader's help, so they have no use for D's. Unless D shows
