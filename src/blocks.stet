@@ -205,12 +205,18 @@ pub fn BlockTree.extends(self, id: BlockId, ancestor: BlockId) -> Bool {
 
 // The height of the last block that two chains have in common.
 pub fn BlockTree.fork_height(self, one: BlockId, other: BlockId) -> Size {
+  claim result <= min(one.height, other.height)
+  claim @lineage(one)[..result] == @lineage(other)[..result]
+
   var at = @index_of(one)
   while not @extends(other, @nodes[at].block.id) {
+    invariant at < @nodes.size and @nodes[at].lineage.is_prefix_of(@lineage(one))
     decreases at
 
     at = @nodes[at].parent
   }
+
+  proof @shares_ancestors(other, @nodes[at].block.id)
 
   @height_at(at)
 }

@@ -18,7 +18,7 @@ fn Replica.repeat(edit self) {
   }
 }
 
-// The latest statements that name a block, each with its chain above a height, if one is given.
+// The latest statements that name a block, with what a peer at a height lacks, if one is given.
 fn Replica.block_messages(self, above: Size?) -> List<Message> {
   var messages = List<Message>()
   if @ledger.decision is some(decision) {
@@ -39,11 +39,11 @@ fn Replica.block_messages(self, above: Size?) -> List<Message> {
 fn Replica.chain_if_asked(self, block: BlockId, above: Size?) -> List<Block> {
   claim if above is some(height) { @bridges(result, height, block) }
 
-  if above is some(height) { @tree.chain(block, above: height) } else { [] }
+  if above is some(height) { @blocks_for(block, height) } else { [] }
 }
 
-// The answer may be no use, as when the peer is on a dead branch. Asking just once in a heartbeat
-// keeps the two from going round in circles.
+// The answer may be no use, as when the peer is a liar. Asking just once in a heartbeat keeps the
+// two from going round in circles.
 fn Replica.ask_for_blocks(edit self, peer: ReplicaId) {
   if @has_asked[peer] { return }
   @has_asked[peer] = true

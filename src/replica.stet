@@ -230,7 +230,15 @@ spec fn Replica.bridges(self, blocks: [Block], height: Int, wanted: BlockId) -> 
 fn Replica.uncommitted(self, block: BlockId) -> List<Block> {
   claim @bridges(result, @ledger.head().height, block)
 
-  @tree.chain(block, above: @ledger.head().height)
+  @blocks_for(block, @ledger.head().height)
+}
+
+// What a peer that has committed up to `height` needs to reach a block. A lock may be on a branch
+// that was dropped, which leaves the committed chain below that height.
+fn Replica.blocks_for(self, block: BlockId, height: Size) -> List<Block> {
+  claim @bridges(result, height, block)
+
+  @tree.chain(block, above: min(height, @tree.fork_height(block, @ledger.head())))
 }
 
 fn Replica.send(edit self, to: ReplicaId, take message: Message) {
