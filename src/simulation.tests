@@ -90,6 +90,18 @@ test "a stall of a tenth of a second is caught too" (seed: u32) {
   expect run(scenario_with(:stall(100ms), seed)).replacements.size == 1
 }
 
+// The limit is 4040ms. C's report of a wait comes two seconds after the others' reports of it.
+test "a stall is caught the first time, though one replica's report of it comes late" {
+  history = run(Scenario {
+    fault: Fault { replica: 0, misconduct: :stall(5s), from: 5s },
+    conditions: Conditions { extra_delays: [0s, 0s, 1s, 0s], jitter: 0 },
+    length: 1m,
+    order_interval: 2m,
+  })
+
+  expect history.issued_count() == 1 and history.replacements.size == 1
+}
+
 test "serving three stations quickly doesn't excuse neglecting the fourth" (
   seed: u32,
   victim: Station,
