@@ -102,6 +102,36 @@ test "a stall is caught the first time, though one replica's report of it comes 
   expect history.issued_count() == 1 and history.replacements.size == 1
 }
 
+// Runs a cluster in which just one order is issued, and goes on after it's committed.
+fn run_one_order(scenario: Scenario, station: Station, at: Duration, until: Duration) -> History {
+  var world = World.new(Scenario { ..scenario, length: 0s })
+  world.schedule(at, :issue(station))
+  while world.queue.pop(is_due_before) is some(next) and next.at <= until {
+    match next.event {
+      :issue(_) => world.issue(station, next.at)
+      :input(id, input) => world.step(id, input, next.at)
+    }
+  }
+
+  world.history
+}
+
+test "one order that's held too long costs the leader its place, however far apart the rest are" (
+  distances: [Tenths; 3],
+  station: Station,
+  excess: Millis,
+) {
+  [b, c, d] = distances
+  conditions = Conditions { extra_delays: [0s, b * 100ms, c * 100ms, d * 100ms], jitter: 0 }
+
+  // No honest replica allows more than twice the longest round trip and batch interval.
+  longest_round_trip = 2 * (conditions.delay + max(b + c, max(b + d, c + d)) * 100ms)
+  hold = 2 * (longest_round_trip + 10ms) + (excess + 1) * 1ms
+  fault = Fault { replica: 0, misconduct: :stall(hold), from: 0s }
+  history = run_one_order(Scenario { fault, conditions }, station, at: hold, until: 4 * hold + 1s)
+  expect history.replacements.first()?.voters == [false, true, true, true]
+}
+
 test "serving three stations quickly doesn't excuse neglecting the fourth" (
   seed: u32,
   victim: Station,
