@@ -27,7 +27,8 @@ These assume that at most one of the four replicas is faulty.
 - A turnaround that equals the limit is allowed. A leader with nothing to order is never too slow.
 - A round trip is the slowest of the last ten pings. No leader is found slow until three replicas
   have each reported round trips to two peers.
-- A wait is still reported for half a second after it ends.
+- A wait is still reported for half a second after it ends. If it's over the limit, it's reported
+  for the length of the limit as well, so that a distant replica's report of it arrives in time.
 - A new leader's waits start when the follower has sent it three handovers, or has its proposal.
 - A handover is ignored if its lock isn't from an earlier view, since no honest replica sends one.
 - A leader that signs conflicting proposals is voted out, however prompt it is.

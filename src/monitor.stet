@@ -12,6 +12,12 @@ const wait_memory = 500ms
 // How long an order has been kept waiting for a proposal.
 pub data Wait { order: Order, length: Duration }
 
+// A wait that's over the limit has to stay until the farthest replica's report of it has come in,
+// which takes a round trip. One within the limit mustn't outlast the slow pings that excuse it.
+fn Wait.is_still_reported(self, age: Duration, limit: Duration) -> Bool {
+  age <= wait_memory or (@length > limit and age <= wait_memory + limit)
+}
+
 // What a replica tells the others that it has measured. A faulty one may have made it up.
 pub data Report {
   round_trips: PerReplica = [unknown; replica_count],
@@ -89,6 +95,13 @@ pub fn Monitor.report(edit self, now: Duration) -> Report {
     }
   }
 
+  // An older wait is only held against a leader if it's over the limit, and then not for long.
+  claim every entry in @waits.items() {
+    if now - entry.0 > 500ms {
+      entry.1.length > @latest.limit() and now - entry.0 <= 500ms + @latest.limit()
+    }
+  }
+
   // It makes no wait up.
   claim every entry in @waits.items() { noted.has(entry) }
   claim if result.longest is some(wait) {
@@ -100,9 +113,8 @@ pub fn Monitor.report(edit self, now: Duration) -> Report {
     if @policy is :measured and liar != @id { @is_between_peers(result.fair, liar) }
   }
 
-  while @waits.first() is some((noted_at, _)) and now - noted_at > wait_memory {
-    _ = @waits.pop_front()
-  }
+  limit = @latest.limit()
+  @waits.retain(((noted_at, wait)) => wait.is_still_reported(now - noted_at, limit))
 
   round_trips = per_replica(peer => @round_trip(peer))
   [_, next, across, previous] = per_replica(step => round_trips[(@id + step) % replica_count])

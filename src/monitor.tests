@@ -31,6 +31,18 @@ test "quick service doesn't hide a long wait for half a second" {
   expect monitor.report(2s).longest is none
 }
 
+test "only a wait that's over the limit is reported for that much longer" {
+  var monitor = Monitor.new(1, :measured)
+  for id in 0..4 {
+    monitor.hear(id, Report { fair: if id == 0 { 1h } else { 2s } })
+  }
+
+  (length, last_reported) = each((2s, 10.5s), (2001ms, 12.5s))
+  monitor.note_wait(wait_of(length), 10s)
+  expect monitor.report(last_reported).longest?.length == length
+  expect monitor.report(last_reported + 1ms).longest is none
+}
+
 test "a fixed timeout ignores the round trips" {
   var monitor = Monitor.new(1, :fixed(1s))
   for peer in [0, 2, 3] { monitor.note_round_trip(peer, 10ms) }
