@@ -1,0 +1,22 @@
+#!/bin/sh
+# A run that's eight times as long should take about eight times as long, even if orders pile up.
+set -eu
+
+# The CPU seconds that a run takes, when C is cut off for all of it and then has to catch up.
+seconds_for() {
+  length=$1
+  shift
+  ("$PROGRAM" "$@" --duration "$length" --cut C 1s "$length" > out; times) > used
+  if grep -F uncommitted out >&2; then exit 1; fi
+  awk 'NR == 2 { split($1, part, /[ms]/); print part[1] * 60 + part[2] }' used
+}
+
+# If the time grew with the square of the length, the ratio would be near 64.
+expect_linear() {
+  short=$(seconds_for 2m "$@")
+  long=$(seconds_for 16m "$@")
+  awk "BEGIN { exit !($long < 24 * $short) }" ||
+    { echo "$*: 2m took ${short}s, but 16m took ${long}s"; exit 1; }
+}
+
+expect_linear frame
