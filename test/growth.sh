@@ -19,4 +19,9 @@ expect_linear() {
     { echo "$*: 2m took ${short}s, but 16m took ${long}s"; exit 1; }
 }
 
-expect_linear frame
+for scenario in stall favor fork frame crash honest; do
+  expect_linear "$scenario"
+done
+
+# Here nothing is proposed until C is back to cast the third vote.
+expect_linear stall --hold 1h
