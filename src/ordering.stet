@@ -56,9 +56,10 @@ fn Replica.is_open(self, view: View, block: BlockId) -> Bool {
 fn Replica.on_prepare(edit self, vote: Signed<Prepare>) {
   Prepare { view, block } = vote.statement
   if not @is_open(view, block) { return }
-  @term.prepares.add(vote)
-  prepared = @term.prepares.certificate(vote.statement) else return
-  has_voted = @term.commits.signers_of(Commit { view, block })[@id()]
+  edit ballots = @term.ballots.get_or_insert(block.height, Ballots {})
+  ballots.prepares.add(vote)
+  prepared = ballots.prepares.certificate(vote.statement) else return
+  has_voted = ballots.commits.signers_of(Commit { view, block })[@key.owner]
   if has_voted or not @tree.has(block) { return }
   own = @voter.commit(prepared)
   @broadcast(:commit(own))
@@ -68,19 +69,18 @@ fn Replica.on_prepare(edit self, vote: Signed<Prepare>) {
 fn Replica.on_commit(edit self, vote: Signed<Commit>) {
   Commit { view, block } = vote.statement
   if not @is_open(view, block) { return }
-  @term.commits.add(vote)
-  if @term.commits.certificate(vote.statement) is some(decision) and @tree.has(block) {
-    @on_decision(decision)
-  }
+  edit ballots = @term.ballots.get_or_insert(block.height, Ballots {})
+  ballots.commits.add(vote)
+  decision = ballots.commits.certificate(vote.statement) else return
+  if @tree.has(block) { @on_decision(decision) }
 }
 
 fn Replica.on_decision(edit self, decision: Certificate<Commit>) {
   height = decision.statement.block.height
   if height <= @ledger.head().height { return }
   @note_oldest_wait()
+  for settled in @ledger.head().height + 1..=height { _ = @term.ballots.swap_remove(settled) }
   @ledger.commit(decision, @tree)
-  @term.prepares.retain(vote => vote.block.height > height)
-  @term.commits.retain(vote => vote.block.height > height)
 
   // This replica won't vote on these blocks again, so the others may need the outcome from it.
   @broadcast(:decision(decision, []))

@@ -76,13 +76,15 @@ pub type Replica {
 
 // What a replica keeps only as long as its view lasts.
 type Term {
-  prepares: Tally<Prepare> = Tally.new(),
-  commits: Tally<Commit> = Tally.new(),
+  ballots: Map<Size, Ballots> = Map(),  // By height, so that a commit only visits its own.
   fork: List<Message> = [],  // Two of the leader's proposals that conflict, if it has made any.
   accusations: Tally<Accusation> = Tally.new(),
   handovers: List<Signed<Handover>> = [],  // At most one from each replica.
   watched_since: Duration? = none,         // When the leader was sent all that it needs to start.
 }
+
+// The two rounds of votes for the blocks at one height.
+type Ballots { prepares: Tally<Prepare> = Tally.new(), commits: Tally<Commit> = Tally.new() }
 
 pub fn Replica.new(key: SigningKey, policy: Policy = :measured) -> Replica {
   Replica { key, voter: Voter.new(key), monitor: Monitor.new(key.owner, policy) }

@@ -40,6 +40,19 @@ test "a proposal that reaches one follower is committed, though the leader never
   expect bench.all_committed([order])
 }
 
+test "the votes for a block are forgotten once it's committed, even along with a later one" {
+  var bench = Bench.new()
+  for _ in 0..3 {
+    bench.order(:harbor, via: 0)
+    bench.run(10ms, post => post.message is not :commit(_))
+  }
+
+  expect bench.replicas.all(replica => replica.term.ballots.size == 3)
+  bench.run(200ms, _ => true)
+  expect bench.committed(0).size == 3
+  expect bench.replicas.all(replica => replica.term.ballots.is_empty())
+}
+
 test "a follower's proposal gets no votes" {
   var bench = Bench.new()
   block = Block.new(genesis, [bench.issuer.issue(:intake)])

@@ -70,13 +70,3 @@ pub fn Tally.certificate(self, statement: T) -> Certificate<T>? {
   if signers.count(has_signed => has_signed) < quorum { return none }
   Certificate { statement, signers }
 }
-
-// Forgets the votes for statements that no longer matter.
-pub fn Tally.retain(edit self, matters: fn(T) -> Bool) {
-  claim every statement: T {
-    @signers_of(statement)
-      == if matters(statement) { (old self).signers_of(statement) } else { [false; replica_count] }
-  }
-
-  @signers.retain((statement, _) => matters(statement))
-}

@@ -16,9 +16,3 @@ test "repeating a vote adds nothing" {
 test "votes for different statements don't add up" {
   expect tally_of([(0, 7), (1, 7), (2, 8)]).certificate(7) is none
 }
-
-test "votes that are forgotten no longer count" {
-  var tally = tally_of([(0, 7), (1, 7), (2, 7), (0, 8), (1, 8), (2, 8)])
-  tally.retain(statement => statement > 7)
-  expect tally.certificate(7) is none and tally.certificate(8) is not none
-}
