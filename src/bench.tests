@@ -7,6 +7,9 @@ import ./replica { Replica }
 import ./signatures { issue_key }
 import ./thresholds { batch_interval }
 
+// No time passes while messages are in flight, so without a bound an echo would hang a test.
+const most_messages_at_once = 20_000
+
 pub data Post { from: ReplicaId, to: ReplicaId, message: Message }
 
 pub data Bench {
@@ -42,7 +45,10 @@ pub fn Bench.run(edit self, length: Duration, arrives: fn(Post) -> Bool) {
   for _ in 0..length / batch_interval {
     @now += batch_interval
     for id in 0..replica_count { @post(id, @replicas[id].tick(@now)) }
+    var handled = 0
     while @in_flight.pop_front() is some(post) {
+      handled += 1
+      if handled > most_messages_at_once { panic("the replicas never stop answering each other") }
       if arrives(post) { @deliver(post) }
     }
   }
