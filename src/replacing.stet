@@ -1,14 +1,21 @@
 // Replacing a leader: three accusations end its view, and three handovers start the next.
 part of replica
 
+spec fn Replica.accusers(self) -> Signers {
+  @term.accusations.signers_of(Accusation { view: @view() })
+}
+
+// Whether this vote makes three against the present leader.
+spec fn Replica.is_deposed_by(self, vote: Signed<Accusation>) -> Bool {
+  vote.statement.view == @view()
+    and @accusers().with_item_at(vote.signer, true).count(has_signed => has_signed) >= quorum
+}
+
 fn Replica.on_accusation(edit self, vote: Signed<Accusation>) {
-  // The third replica's accusation ends the view.
-  claim if vote.statement.view == old @view() {
-    earlier = (old @term).accusations.signers_of(vote.statement)
-    if earlier.with_item_at(vote.signer, true).count(has_signed => has_signed) >= quorum {
-      @view() > old @view()
-    }
-  }
+  claim if (old self).is_deposed_by(vote) { @view() > old @view() }
+
+  // Any other is counted toward that.
+  claim if vote.statement.view == @view() and @view() == old @view() { @accusers()[vote.signer] }
 
   if vote.statement.view != @view() { return }
   @term.accusations.add(vote)

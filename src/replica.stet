@@ -11,7 +11,7 @@ import ./messages { Accusation, Commit, Envelope, Handover, Message, Ping, Prepa
 import ./monitor { Measurements, Monitor, Policy, Report, Wait }
 import ./orders { Counts, Order, count_from, no_orders, per_station, station_count }
 import ./pool { Arrival, Pool }
-import ./signatures { Certificate, Signed, SigningKey, Tally }
+import ./signatures { Certificate, Signed, Signers, SigningKey, Tally }
 import ./thresholds { has_honest_witnesses }
 import ./voter { Voter, is_fork, starting_point }
 import ./waiting { Watch }
@@ -71,6 +71,12 @@ pub type Replica {
     @has_cause(charge.offense, charge.grounds)
   }
   claim every method { (old @charges).is_prefix_of(@charges) }
+  // An accusation that it has counted stands for as long as the leader does.
+  claim every method {
+    every id in 0..replica_count {
+      if @view() == old @view() and (old self).accusers()[id] { @accusers()[id] }
+    }
+  }
   // It forgets none of its votes.
   claim every method { @voter.conduct.extends(old @voter.conduct) }
 
@@ -144,6 +150,14 @@ pub fn Replica.receive(
     } else {
       @keeps_report(id, old self)
     }
+  }
+
+  // It ignores no report that convicts the leader, no third accusation and no certificate of them.
+  claim match message {
+    :report(_, _) => @view() > old @view() or @monitor.conviction() is none or @has_accused()
+    :accusation(vote) => @view() > old @view() or not (old self).is_deposed_by(vote)
+    :replacement(mandate) => @view() > mandate.statement.view
+    else => true
   }
 
   claim @now == now

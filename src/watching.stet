@@ -18,6 +18,11 @@ spec fn Replica.served_from(self, station: Int) -> Int {
 fn Replica.measure(edit self) {
   claim (old @watch()).is_reported_in(@outbox, @id(), @now)
 
+  // A report goes out just as the monitor worked it out.
+  claim before Replica.broadcast(_, message) {
+    if message is :report(_, sent) { last Monitor.report returned sent }
+  }
+
   @broadcast(:ping(@ping()))
   @note_oldest_wait()
   spec noted = @watch()
