@@ -155,6 +155,15 @@ pub proof fn BlockTree.shares_ancestors(self, id: BlockId, ancestor: BlockId) {
 pub fn BlockTree.add(edit self, block: Block) -> Bool {
   claim if result { @holds(block.id, (old self).lineage(block.parent) + [block]) }
 
+  // No block that's in sequence is refused, which would keep an honest leader's orders waiting.
+  claim if (old self).has(block.parent) and not block.orders.is_empty() {
+    earlier = orders_in((old self).lineage(block.parent))
+    @has(block.id) or any at, order in block.orders.value {
+      station = Int(order.station)
+      order.number != count_from(station, earlier) + count_from(station, block.orders.value[..at])
+    }
+  }
+
   // No block is lost, or gets other ancestors.
   claim every id: BlockId {
     if (old self).has(id) { @holds(id, (old self).lineage(id)) }

@@ -162,6 +162,17 @@ pub fn Voter.consider(edit self, proposal: Signed<Proposal>, tree: BlockTree) ->
     @accepted is some(accepted) and is_fork(accepted, proposal, @view, tree)
   }
 
+  // It turns down nothing that's the leader's and moves the chain on.
+  claim if is_leaders(proposal, @view)
+      and starting_point(@view, proposal.statement.basis.value) is some(start) {
+    chain = tree.lineage(proposal.statement.block)
+    is_new = if (old self).tip() is some(tip) {
+      passes_through(chain, tip) and tip.height < proposal.statement.block.height
+    }
+
+    if passes_through(chain, start) and is_new { result is :accepted }
+  }
+
   block = proposal.statement.block
   if proposal.statement.view != @view or proposal.signer != leader_of(@view) { return :invalid }
   start = starting_point(@view, proposal.statement.basis.value) else return :invalid
