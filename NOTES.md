@@ -1,12 +1,26 @@
 # Notes
 
 ## Open questions
+- **May one distant replica shelter a staller?** A lying leader can raise the limit to the highest
+  figure that an honest replica calls fair. So in `stall --far C 200ms` the limit is 1229ms, and A
+  keeps its place, where an honest A gets 49ms. A rare delay that's shorter than that figure can go
+  unpunished even without a lie, if the distant replica's report of it comes after the others' have
+  lapsed. The alternative is a ceiling on the limit, set by the utility, at the price of removing
+  honest leaders whenever the network is slower than that.
 - **Is an honest but distant leader at fault?** Nobody can tell it from one that stalls and delays
-  its pongs to match, so it's replaced. Otherwise a leader would set its own limit. Heavy loss or a
-  sudden slowdown can cost an honest leader its place too.
-- **May a liar tip a close case?** It can move the limit and the turnaround within the range of the
-  honest replicas' own figures. So if two of them find the leader slow and the third doesn't, it
-  can decide the matter. It can do nothing alone, or against all three.
+  its pongs to match, so it's replaced, as in `honest --far A 10ms`. Otherwise a leader would set
+  its own limit.
+- **Should the limit allow for lost messages?** It doesn't, so loss or a sudden slowdown can cost an
+  honest leader its place: about once in five minutes at `--loss 5`, and once a second at 30.
+  Allowing for one resend would add 100ms to the limit, for a staller too.
+- **May a liar cast the deciding vote?** It can move the limit and the turnaround within the range
+  of the honest replicas' own figures, and can do nothing alone. But if two honest followers are
+  kept waiting at once, it's the third: `frame --cut B 3s 3.2s --cut C 3s 3.2s` removes A, and
+  `honest` with those cuts doesn't. Asking for a fourth vote would let a faulty leader stay.
+- **Should a replica ration what a peer asks of it?** It doesn't. A liar can fill its memory with
+  votes and blocks that lead nowhere, or ask over and over for every order or block. `favor` does a
+  little of that, so an hour's run with `--hold 2h --timeout 3h` takes five times as long as usual.
+  The spec gives no rates, and a quota would also slow an honest replica that's catching up.
 - **Is turnaround measured to the proposal or to the commit?** To the proposal, which is the only
   part that the leader does alone. If it ran to the commit, one follower could get the leader
   blamed by holding back its votes.

@@ -51,7 +51,7 @@ The design follows Prime (Amir, Coan, Kirsch and Lane), and tolerates one faulty
 
 A replica's rules are in src/replica.stet and its parts, with the judging in src/thresholds.stet and
 the voting in src/voter.stet. The faults are in src/hosts.stet. Signatures are simulated by types
-that only a key's holder can make. A liar that floods the others to exhaust them isn't dealt with.
+that only a key's holder can make. A liar that floods the others isn't dealt with (NOTES.md).
 The modules agreement, chains, conduct and waiting are only for proofs, and none of their code runs.
 
 ## What's proved
@@ -64,6 +64,8 @@ These hold whatever a replica is sent, in any order, so long as at most one repl
   a key. The second rests on SHA-256, since the hashed bytes are proved to tell blocks apart.
 - An order that a replica has committed keeps its position. It's there once, after all of its
   station's earlier orders.
+- The blocks that a replica picks for a handover, or for a peer that's behind, reach back to its
+  committed chain, even from a branch that was dropped.
 
 **Waits**
 - At each heartbeat, a replica sends every peer a wait that's at least that of its oldest unserved
@@ -74,6 +76,8 @@ These hold whatever a replica is sent, in any order, so long as at most one repl
   it leads, nothing restarts that clock or an order's wait.
 - A replica only notes a wait that an order really had, and only under the present leader. A wait
   that's reported in another view, or is left from the last one, doesn't count.
+- A heartbeat's report goes out as it was worked out. Its wait was noted in the last half second,
+  or else it's over the limit, and older by no more than that limit.
 
 **One liar**
 - Whichever replica lies, reports only convict a leader if two of the others each waited longer than
@@ -97,12 +101,15 @@ anything is ever committed, or that a replica never panics.
 ## What's only tested
 - That a leader which stalls, favors, forks or crashes is replaced, and that an honest one on a
   steady network isn't, even if it's framed.
+- That one stall is enough, however far apart the followers are, if it's longer than any calls fair.
 - That every order is committed, despite loss and outages. Tests also try this against an adversary
-  that votes for everything, forks, and loses, delays and replays messages.
+  that votes for everything, forks, and loses, delays and replays messages, and after leaders that
+  leave their blocks half committed.
 - That heartbeats come every 100ms, and that orders, proposals, votes and handovers are passed on
   and repeated.
-- That a report goes out with its fair turnaround as it was worked out, and with no longer a wait
-  than was noted. That an old wait or round trip is forgotten.
+- That a fair turnaround is twice a round trip and a batch interval, and that an old round trip is
+  forgotten.
+- That a run's time grows in step with its length, even through a long outage.
 - The simulated network and faults, the options and the printed report.
 
 That only a station can issue an order is kept by types, and by the limits in package.stet.
