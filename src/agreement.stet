@@ -225,6 +225,7 @@ proof fn decision_is_handed_over(
 
   voter = cluster.witness(decision.signers, senders(basis))
   if basis.first_where(handover => handover.signer == voter) is some(handover) {
+    // The voter really signed this one. Saying so first shortens the search.
     prove cluster.conduct(voter).handovers.has(handover.statement)
 
     // An honest replica hands over a lock that's no earlier than any block it voted to commit.
