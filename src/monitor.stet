@@ -30,7 +30,11 @@ pub spec fn Report.carried(self, from: View, to: View) -> Report {
   if from == to { self } else { Report { ..self, longest: none } }
 }
 
-pub data Measurements { reports: [Report; replica_count] }
+// All that a replica judges a leader by.
+pub data Measurements {
+  reports: [Report; replica_count] = [Report {}; replica_count],
+  ceiling: Duration? = none,  // The one that's in force.
+}
 
 pub fn Measurements.fair(self) -> PerReplica {
   // Each replica has one figure, and it's the one in its own report.
@@ -47,23 +51,31 @@ pub fn Measurements.waits(self) -> PerReplica {
   per_replica(id => @reports[id].longest?.length else 0s)
 }
 
-pub fn Measurements.limit(self) -> Duration { thresholds.limit(@fair()) }
+pub fn Measurements.limit(self) -> Duration { thresholds.limit(@fair(), @ceiling) }
 
 pub fn Measurements.turnaround(self) -> Duration { thresholds.turnaround(@waits()) }
 
-// Where a replica gets its fair turnaround from. A fixed timeout is here for comparison.
-pub type Policy = measured | fixed(Duration)
+// How a replica arrives at its limit.
+pub type Policy =
+  | measured
+  | capped(Duration)  // Measured, but with this ceiling.
+  | fixed(Duration)   // An ordinary timeout, which is here for comparison.
+
+pub fn Policy.ceiling(self) -> Duration? {
+  if self is :capped(ceiling) { ceiling } else { none }
+}
 
 pub type Monitor {
   id: ReplicaId,
   policy: Policy,
   pub readonly pings: [Deque<Duration>; replica_count],
   pub readonly waits: Deque<(Duration, Wait)> = Deque(),  // With the time that each was noted.
-  pub readonly latest: Measurements = Measurements { reports: [Report {}; replica_count] },
+  pub readonly latest: Measurements,
 }
 
 pub fn Monitor.new(id: ReplicaId, policy: Policy) -> Monitor {
-  Monitor { id, policy, pings: per_replica(_ => Deque<Duration>()) }
+  latest = Measurements { ceiling: policy.ceiling() }
+  Monitor { id, policy, pings: per_replica(_ => Deque<Duration>()), latest }
 }
 
 pub fn Monitor.note_round_trip(edit self, peer: ReplicaId, length: Duration) {
@@ -110,7 +122,7 @@ pub fn Monitor.report(edit self, now: Duration) -> Report {
 
   // Whichever peer times its pongs to mislead, the fair turnaround lies between the other two's.
   claim every liar in 0..replica_count {
-    if @policy is :measured and liar != @id { @is_between_peers(result.fair, liar) }
+    if @policy is not :fixed(_) and liar != @id { @is_between_peers(result.fair, liar) }
   }
 
   limit = @latest.limit()
@@ -119,7 +131,7 @@ pub fn Monitor.report(edit self, now: Duration) -> Report {
   round_trips = per_replica(peer => @round_trip(peer))
   [_, next, across, previous] = per_replica(step => round_trips[(@id + step) % replica_count])
   fair = match @policy {
-    :measured => thresholds.fair_turnaround([next, across, previous])
+    :measured | :capped(_) => thresholds.fair_turnaround([next, across, previous])
     :fixed(timeout) => timeout
   }
 
@@ -166,15 +178,21 @@ pub fn Monitor.conviction(self) -> Measurements? {
   // One replica's invented timings can neither convict a leader nor save one.
   claim every liar in 0..replica_count {
     if result is not none {
-      thresholds.has_honest_witnesses(@latest.fair(), @latest.waits(), liar)
+      thresholds.has_honest_witnesses(@latest.fair(), @latest.ceiling, @latest.waits(), liar)
     }
   }
 
   claim every liar in 0..replica_count {
-    if thresholds.honest_replicas_agree(@latest.fair(), @latest.waits(), liar) { result == @latest }
+    if thresholds.honest_replicas_agree(@latest.fair(), @latest.ceiling, @latest.waits(), liar) {
+      result == @latest
+    }
   }
 
-  if thresholds.falls_short(@latest.fair(), @latest.waits()) { @latest } else { none }
+  if thresholds.falls_short(@latest.fair(), @latest.ceiling, @latest.waits()) {
+    @latest
+  } else {
+    none
+  }
 }
 
 // A new leader doesn't answer for the last one's waits.

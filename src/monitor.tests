@@ -60,3 +60,10 @@ test "it takes three long waits to convict" {
   monitor.hear(3, Report { fair: 40ms, longest: wait_of(41ms) })
   expect monitor.conviction()?.turnaround() == 41ms
 }
+
+test "a ceiling is the limit from the start, and doesn't change what's reported as fair" {
+  var monitor = Monitor.new(1, :capped(30ms))
+  expect monitor.latest.limit() == 30ms
+  for peer in [0, 2, 3] { monitor.note_round_trip(peer, 10ms) }
+  expect monitor.report(0s).fair == 40ms
+}

@@ -102,6 +102,18 @@ test "a stall is caught the first time, though one replica's report of it comes 
   expect history.issued_count() == 1 and history.replacements.size == 1
 }
 
+test "a distant replica shelters a staller, but not from a ceiling" (seed: u32) {
+  conditions = Conditions { extra_delays: [0s, 0s, 200ms, 0s], jitter: 0 }
+  fault = Fault { replica: 0, misconduct: :stall(700ms), from: 1s }
+  scenario = Scenario { fault, conditions, length: 3s, seed }
+  expect run(scenario).replacements.is_empty()
+
+  capped = run(Scenario { ..scenario, policy: :capped(100ms) })
+  expect capped.replacements.map(replacement => replacement.voters) == [[false, true, true, true]]
+  expect capped.charges.all(((_, charge)) => charge.grounds.limit() == 100ms)
+  expect_complete(capped, faulty: 0)
+}
+
 // Runs a cluster in which just one order is issued, and goes on after it's committed.
 fn run_one_order(scenario: Scenario, station: Station, at: Duration, until: Duration) -> History {
   var world = World.new(Scenario { ..scenario, length: 0s })
@@ -163,6 +175,13 @@ test "a follower can't get the leader blamed for a distant replica" (seed: u32) 
   conditions = Conditions { extra_delays: [0s, 0s, 150ms, 0s] }
   history = run(Scenario { ..scenario_with(:frame, seed, 3), conditions })
   expect history.replacements.is_empty()
+  expect_complete(history, faulty: 3)
+}
+
+test "a follower can't frame the leader, though a distant replica is over the ceiling" (seed: u32) {
+  conditions = Conditions { extra_delays: [0s, 0s, 200ms, 0s] }
+  history = run(Scenario { ..scenario_with(:frame, seed, 3), conditions, policy: :capped(100ms) })
+  expect history.charges.is_empty() and history.replacements.is_empty()
   expect_complete(history, faulty: 3)
 }
 

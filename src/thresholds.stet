@@ -37,15 +37,24 @@ pub fn fair_turnaround(round_trips: [Duration; 3]) -> Duration {
   turnaround_for(max(min(a, b), min(max(a, b), c)))
 }
 
-// The longest turnaround that a leader is allowed, given each replica's fair turnaround.
-pub fn limit(fair: PerReplica) -> Duration {
-  // Whoever lies, the limit lies between the figures of two replicas that don't.
+// The limit where there's no ceiling, given each replica's fair turnaround.
+pub fn measured_limit(fair: PerReplica) -> Duration {
+  // Whoever lies, it lies between the figures of two replicas that don't.
   claim every liar in 0..replica_count {
     (any id in 0..replica_count { id != liar and fair[id] <= result })
       and (any id in 0..replica_count { id != liar and fair[id] >= result })
   }
 
   second_highest(fair)
+}
+
+// The longest turnaround that a leader is allowed.
+pub fn limit(fair: PerReplica, ceiling: Duration?) -> Duration {
+  // No figures lift it above the ceiling, and a ceiling never raises it.
+  claim not has_passed(result, ceiling) and result <= measured_limit(fair)
+  claim ceiling == result or result == measured_limit(fair)
+
+  if ceiling is some(most) { min(most, measured_limit(fair)) } else { measured_limit(fair) }
 }
 
 // The turnaround that a leader is held to have taken, given the wait that each replica reports.
@@ -59,13 +68,26 @@ pub fn turnaround(waits: PerReplica) -> Duration {
   second_lowest(waits)
 }
 
-// Whether two replicas other than `liar` each waited longer than two such replicas think is fair.
-pub spec fn has_honest_witnesses(fair: PerReplica, waits: PerReplica, liar: Int) -> Bool {
+// Whether two replicas other than `liar` each waited longer than the ceiling, or than two such
+// replicas think is fair.
+pub spec fn has_honest_witnesses(
+  fair: PerReplica,
+  ceiling: Duration?,
+  waits: PerReplica,
+  liar: Int,
+) -> Bool {
   any first in 0..replica_count {
     any second in 0..first {
-      first != liar and second != liar and exceeds_two(min(waits[first], waits[second]), fair, liar)
+      wait = min(waits[first], waits[second])
+      first != liar
+        and second != liar
+        and (has_passed(wait, ceiling) or exceeds_two(wait, fair, liar))
     }
   }
+}
+
+pub spec fn has_passed(wait: Duration, ceiling: Duration?) -> Bool {
+  ceiling is some(most) and wait > most
 }
 
 spec fn exceeds_two(wait: Duration, fair: PerReplica, liar: Int) -> Bool {
@@ -76,25 +98,31 @@ spec fn exceeds_two(wait: Duration, fair: PerReplica, liar: Int) -> Bool {
   }
 }
 
-// Whether all three replicas other than `liar` waited longer than any of them thinks is fair.
-pub spec fn honest_replicas_agree(fair: PerReplica, waits: PerReplica, liar: Int) -> Bool {
+// Whether all three replicas other than `liar` waited longer than the ceiling, or than any of them
+// thinks is fair.
+pub spec fn honest_replicas_agree(
+  fair: PerReplica,
+  ceiling: Duration?,
+  waits: PerReplica,
+  liar: Int,
+) -> Bool {
   every waiter in 0..replica_count {
-    every judge in 0..replica_count {
-      waiter == liar or judge == liar or waits[waiter] > fair[judge]
-    }
+    waiter == liar
+      or has_passed(waits[waiter], ceiling)
+      or every judge in 0..replica_count { judge == liar or waits[waiter] > fair[judge] }
   }
 }
 
-pub fn falls_short(fair: PerReplica, waits: PerReplica) -> Bool {
+pub fn falls_short(fair: PerReplica, ceiling: Duration?, waits: PerReplica) -> Bool {
   // One replica's invented timings can't convict a leader.
   claim every liar in 0..replica_count {
-    if result { has_honest_witnesses(fair, waits, liar) }
+    if result { has_honest_witnesses(fair, ceiling, waits, liar) }
   }
 
   // Nor can they save one.
   claim every liar in 0..replica_count {
-    if honest_replicas_agree(fair, waits, liar) { result }
+    if honest_replicas_agree(fair, ceiling, waits, liar) { result }
   }
 
-  turnaround(waits) > limit(fair)
+  turnaround(waits) > limit(fair, ceiling)
 }

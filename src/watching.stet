@@ -116,7 +116,7 @@ fn Replica.has_accused(self) -> Bool { @charges.last()?.view == @view() }
 spec fn Replica.has_cause(self, offense: Offense, grounds: Measurements) -> Bool {
   match offense {
     :slow => every liar in 0..replica_count {
-      has_honest_witnesses(grounds.fair(), grounds.waits(), liar)
+      has_honest_witnesses(grounds.fair(), grounds.ceiling, grounds.waits(), liar)
     }
     :forked =>
       @term.fork is [:proposal(one, _), :proposal(other, _)] and is_fork(one, other, @view(), @tree)
