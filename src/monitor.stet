@@ -70,6 +70,9 @@ pub type Monitor {
   policy: Policy,
   pub readonly pings: [Deque<Duration>; replica_count],
   pub readonly waits: Deque<(Duration, Wait)> = Deque(),  // With the time that each was noted.
+  // The longest wait that has passed a ceiling in force. It doesn't lapse, since a ceiling says
+  // nothing about how long the farthest replica's report takes.
+  pub readonly overdue: Wait? = none,
   pub readonly latest: Measurements,
 }
 
@@ -94,6 +97,8 @@ pub fn Monitor.note_wait(edit self, wait: Wait, now: Duration) {
   claim @waits.items() == (old @waits).items() + [(now, wait)]
 
   @waits.push_back((now, wait))
+  ceiling = @latest.ceiling else return
+  if wait.length > (@overdue?.length else ceiling) { @overdue = wait }
 }
 
 // Sums up this replica's own measurements.
@@ -117,7 +122,7 @@ pub fn Monitor.report(edit self, now: Duration) -> Report {
   // It makes no wait up.
   claim every entry in @waits.items() { noted.has(entry) }
   claim if result.longest is some(wait) {
-    any entry in @waits.items() { entry.1 == wait }
+    @overdue == wait or any entry in @waits.items() { entry.1 == wait }
   }
 
   // Whichever peer times its pongs to mislead, the fair turnaround lies between the other two's.
@@ -135,7 +140,8 @@ pub fn Monitor.report(edit self, now: Duration) -> Report {
     :fixed(timeout) => timeout
   }
 
-  waits = @waits.map(((_, wait)) => wait)
+  var waits = @waits.map(((_, wait)) => wait)
+  if @overdue is some(wait) { waits.insert(0, wait) }  // Of two equal waits, the first is shown.
   Report { round_trips, fair, longest: waits.max_by(wait => wait.length) }
 }
 
@@ -197,11 +203,12 @@ pub fn Monitor.conviction(self) -> Measurements? {
 
 // A new leader doesn't answer for the last one's waits.
 pub fn Monitor.forget_waits(edit self) {
-  claim @waits.is_empty()
+  claim @waits.is_empty() and @overdue is none
   claim every id in 0..replica_count {
     @latest.reports[id] == Report { ..(old @latest).reports[id], longest: none }
   }
 
   @waits.clear()
+  @overdue = none
   for edit report in @latest.reports { report.longest = none }
 }

@@ -67,3 +67,24 @@ test "a ceiling is the limit from the start, and doesn't change what's reported 
   for peer in [0, 2, 3] { monitor.note_round_trip(peer, 10ms) }
   expect monitor.report(0s).fair == 40ms
 }
+
+test "a wait that has passed the ceiling is reported until the leader goes, or a longer one comes" {
+  var monitor = Monitor.new(1, :capped(100ms))
+  monitor.note_wait(wait_of(101ms), 1s)
+  expect monitor.report(1h).longest?.length == 101ms
+  monitor.note_wait(wait_of(300ms), 2h)
+  monitor.note_wait(wait_of(200ms), 3h)
+  expect monitor.report(3h).longest?.length == 300ms
+  expect monitor.report(4h).longest?.length == 300ms
+  monitor.forget_waits()
+  expect monitor.report(4h).longest is none
+}
+
+test "a wait that's within the ceiling lapses as it would with none" {
+  var monitor = Monitor.new(1, :capped(100ms))
+  (fair, last_reported) = each((2s, 10.5s), (40ms, 10.54s))
+  for id in 0..4 { monitor.hear(id, Report { fair }) }
+  monitor.note_wait(wait_of(100ms), 10s)
+  expect monitor.report(last_reported).longest?.length == 100ms
+  expect monitor.report(last_reported + 1ms).longest is none
+}

@@ -144,6 +144,20 @@ test "one order that's held too long costs the leader its place, however far apa
   expect history.replacements.first()?.voters == [false, true, true, true]
 }
 
+test "one order that's held past the ceiling is enough too, however far apart the rest are" (
+  distances: [Tenths; 3],
+  station: Station,
+  ceiling: Millis,
+  excess: Millis,
+) {
+  [b, c, d] = distances
+  conditions = Conditions { extra_delays: [0s, b * 100ms, c * 100ms, d * 100ms], jitter: 0 }
+  fault = Fault { replica: 0, misconduct: :stall((ceiling + excess + 2) * 1ms), from: 0s }
+  scenario = Scenario { policy: :capped((ceiling + 1) * 1ms), fault, conditions }
+  history = run_one_order(scenario, station, at: 1s, until: 15s)
+  expect history.replacements.first()?.voters == [false, true, true, true]
+}
+
 test "serving three stations quickly doesn't excuse neglecting the fourth" (
   seed: u32,
   victim: Station,
