@@ -11,6 +11,12 @@ import ./thresholds { unknown }
 
 type Follower { replica: Replica = Replica.new(issue_key(3)), issuer: Issuer = Issuer.new() }
 
+fn Follower.with_ceiling(ceiling: Duration) -> Follower {
+  Follower { replica: Replica.new(issue_key(3), :capped(ceiling)) }
+}
+
+fn Follower.ceiling(self) -> Duration? { @replica.measurements().ceiling }
+
 fn Follower.order(edit self, station: Station, at: Duration) -> Order {
   order = @issuer.issue(station)
   _ = @replica.submit(order, at)
@@ -28,6 +34,12 @@ fn Follower.hear(
 
 fn Follower.enter(edit self, view: View, at: Duration) -> ignorable List<Envelope> {
   @hear(2, :replacement(certify(Accusation { view: view - 1 })), at)
+}
+
+// Shows it that the first leader's quorum committed this order, as the first of all.
+fn Follower.commit(edit self, order: Order, at: Duration) {
+  block = Block.new(genesis, [order])
+  @hear(2, :decision(certify(Commit { view: 0, block: block.id }), [block]), at)
 }
 
 // What it sends the others at a heartbeat.
@@ -218,4 +230,50 @@ test "a peer is asked for missing blocks once in a heartbeat" {
   expect follower.hear(1, bare, 10ms) == request and follower.hear(1, bare, 20ms).is_empty()
   _ = follower.replica.tick(100ms)
   expect follower.hear(1, bare, 110ms) == request
+}
+
+test "the ceiling is set aside at the fourth leader since the start, or since the last commit" {
+  var follower = Follower.with_ceiling(100ms)
+  order = follower.order(:harbor, 0s)
+  for view in 1..=6 {
+    follower.enter(view, view * 1s)
+    expect follower.ceiling() == if view < 4 { 100ms } else { none }
+  }
+
+  // The decision is from the first view, but the count starts from the one that it's in.
+  follower.commit(order, 6s)
+  expect follower.ceiling() == 100ms
+  for view in 7..=10 {
+    follower.enter(view, view * 1s)
+    expect follower.ceiling() == if view < 10 { 100ms } else { none }
+  }
+
+  // Hearing of that decision again commits nothing.
+  follower.commit(order, 11s)
+  expect follower.ceiling() is none
+}
+
+test "leaders that a replica skips count toward setting the ceiling aside" {
+  var follower = Follower.with_ceiling(100ms)
+  view = each(3, 4, 9)
+  follower.enter(view, 1s)
+  expect follower.ceiling() == if view == 3 { 100ms } else { none }
+}
+
+test "a wait that ended while the ceiling was aside lapses, but one that runs on has passed it" {
+  var follower = Follower.with_ceiling(100ms)
+  first = follower.order(:harbor, 0s)
+  runs_on = each(false, true)
+  second: Order? = if runs_on { follower.order(:harbor, 0s) } else { none }
+  follower.enter(4, 0s)
+  for id in 0..2 { follower.hear(id, :handover(handover(id, 4), []), 0s) }
+  follower.commit(first, 1s)
+
+  if second is some(order) {
+    block = Block.new(Block.new(genesis, [first]).id, [order])
+    follower.hear(2, :decision(certify(Commit { view: 4, block: block.id }), [block]), 1s)
+  }
+
+  expect follower.report(1.6s).longest?.length == 1s
+  expect follower.report(1.7s).longest == second.map(order => Wait { order, length: 1s })
 }

@@ -201,6 +201,10 @@ pub fn Monitor.conviction(self) -> Measurements? {
   }
 }
 
+pub fn Monitor.set_ceiling_aside(edit self) { @latest.ceiling = none }
+
+pub fn Monitor.restore_ceiling(edit self) { @latest.ceiling = @policy.ceiling() }
+
 // A new leader doesn't answer for the last one's waits.
 pub fn Monitor.forget_waits(edit self) {
   claim @waits.is_empty() and @overdue is none

@@ -32,6 +32,7 @@ pub type Replica {
   voter: Voter,
   monitor: Monitor,
   term: Term = Term { watched_since: 0s },
+  last_commit_view: View = 0,  // The view that it was in when it last committed an order.
   next_heartbeat: Duration = 0s,
   // For blocks, since the last heartbeat.
   has_asked: [Bool; replica_count] = [false; replica_count],

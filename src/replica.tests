@@ -258,12 +258,9 @@ test "a leader that gives one follower a different chain is exposed and replaced
   expect bench.views() == [1, 1, 1, 1] and bench.all_committed([order, rival.orders[0]])
 }
 
-// The timeout is short, so that leaders change many times while blocks are half committed.
-test "no adversary can move a committed order, or stop the rest for good" (
-  seed: u32,
-  liar: ReplicaId,
-) {
-  var bench = Bench.new(:fixed(20ms)), adversary = Adversary.new(liar, seed)
+// The limit is short, so that leaders change many times while blocks are half committed.
+fn expect_recovery_from_adversary(policy: Policy, seed: u32, liar: ReplicaId) {
+  var bench = Bench.new(policy), adversary = Adversary.new(liar, seed)
   for _ in 0..400 { adversary.play(edit bench) }
   honest: List<ReplicaId> = List.filled_by(3, step => (liar + 1 + step) % 4)
   earlier = honest.map(id => copy bench.committed(id))
@@ -273,4 +270,15 @@ test "no adversary can move a committed order, or stop the rest for good" (
   expect all.size == bench.issuer.issued.sum() and Set.of(all).size == all.size
   expect honest.all(id => bench.committed(id) == all)
   expect earlier.all(orders => all.first_items(orders.size) == orders)
+}
+
+test "no adversary can move a committed order, or stop the rest for good" (
+  seed: u32,
+  liar: ReplicaId,
+) {
+  expect_recovery_from_adversary(:fixed(20ms), seed, liar)
+}
+
+test "nor can it with the lowest ceiling" (seed: u32, liar: ReplicaId) {
+  expect_recovery_from_adversary(:capped(1us), seed, liar)
 }

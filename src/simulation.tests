@@ -62,6 +62,15 @@ test "a leader that's much further away than the rest gives way to a nearer one"
   expect_complete(history)
 }
 
+test "a ceiling that the network can't meet doesn't stop the pumps, as such a timeout does" {
+  scenario = Scenario { conditions: Conditions { delay: 300ms }, length: 2s }
+  expect run(Scenario { ..scenario, policy: :fixed(100ms) }).orders.is_empty()
+
+  capped = run(Scenario { ..scenario, policy: :capped(each(1us, 100ms)) })
+  expect capped.replacements.size >= 4
+  expect_complete(capped)
+}
+
 test "a run ends even if nothing gets through" {
   history = run(Scenario { conditions: Conditions { loss: 100 }, length: 200ms })
   expect history.issued_count() > 0 and history.orders.is_empty()
@@ -236,13 +245,14 @@ type Loss = Int where 0 <= it <= 40
 type Tenths = Int where 0 <= it <= 15
 type Outages = List<(ReplicaId, Tenths, Tenths)> where it.size <= 4
 
-test "every order is committed in one position, whatever the fault, loss and outages" (
+test "every order is committed in one position, whatever the fault, loss, outages and ceiling" (
   seed: u32,
   conduct: Conduct,
   replica: ReplicaId,
   distances: [Millis; replica_count],
   loss: Loss,
   cuts: Outages,
+  ceiling: Millis,
 ) {
   misconduct: Misconduct = match conduct {
     :stall => :stall(1h)
@@ -258,6 +268,8 @@ test "every order is committed in one position, whatever the fault, loss and out
 
   extra_delays = per_replica(id => distances[id] * 1ms)
   conditions = Conditions { extra_delays, jitter: 100, loss, outages }
-  history = run(Scenario { ..scenario_with(misconduct, seed, replica), conditions })
-  expect_complete(history, faulty: replica)
+  scenario = Scenario { ..scenario_with(misconduct, seed, replica), conditions }
+  expect_complete(run(scenario), faulty: replica)
+  capped = Scenario { ..scenario, policy: :capped(ceiling * 1ms + 1us) }
+  expect_complete(run(capped), faulty: replica)
 }
