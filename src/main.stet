@@ -67,6 +67,7 @@ data Options {
   hold: Span = 900ms,  // how long it holds things back, for stall and favor
   station: Station = :hilltop,  // the station that it neglects, for favor and fork
   timeout: Interval = 1s,  // the ordinary timeout to compare with
+  ceiling: Interval?,  // the most that the measured limit may be (default: no ceiling)
   duration: Span = 10s,  // how long the stations issue orders
   order_interval: Interval = 100ms,  // the mean time between one station's orders
   delay: Span = 5ms,  // the one-way delay between replicas
@@ -105,6 +106,7 @@ fn Options.scenario(self) -> Scenario {
   for (replica, delay) in @far { extra_delays[replica.id] += delay }
   outages = @cut.map(((replica, from, until)) => Outage { replica: replica.id, from, until })
   Scenario {
+    policy: if @ceiling is some(ceiling) { :capped(ceiling) } else { :measured },
     fault: @fault(),
     conditions: Conditions { delay: @delay, extra_delays, jitter: @jitter, loss: @loss, outages },
     length: @duration,
@@ -117,7 +119,7 @@ fn compare(options: Options) -> Text {
   scenario = options.scenario()
   measured = simulation.run(scenario)
   timed = simulation.run(Scenario { ..scenario, policy: :fixed(options.timeout) })
-  description = report.describe(scenario.fault, measured, timed, options.timeout)
+  description = report.describe(scenario, measured, timed, options.timeout)
   if options.log { "{description}\n{report.ledger_listing(measured)}" } else { description }
 }
 

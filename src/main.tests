@@ -1,16 +1,19 @@
 // These tests run the real main on a simulated machine.
 import server/scenarios { CommandResult, run_command }
 
-fn output_of(arguments: Str) -> Text {
+fn full_output_of(arguments: Str) -> Text {
   var output = ""
   scenarios.run(main, autostart: false, () => {
-    result = run_command("{arguments} --from 200ms --duration 1s")
+    result = run_command(arguments)
     expect result.exit_code == 0 and result.stderr == ""
     output = result.stdout
   })
 
   output
 }
+
+// A short run, to keep the tests quick.
+fn output_of(arguments: Str) -> Text { full_output_of("{arguments} --from 200ms --duration 1s") }
 
 test "a stall is shown with its votes and measurements, beside a timeout's result" with scenarios {
   output = output_of("stall")
@@ -50,6 +53,21 @@ test "the options choose who is faulty, distant or cut off" with scenarios {
   expect output_of("honest --cut A 200ms 1s --log").contains("  (B replaces A)\n")
 }
 
+test "a ceiling is named in the first summary, and leaves the second alone" with scenarios {
+  (capped, timed) = output_of("stall --ceiling 1ms").cut_text("With only a timeout")
+  expect capped.contains("With measured limits and a ceiling of 1ms: ")
+  expect timed is some(summary) and output_of("stall").ends_with(summary)
+}
+
+test "a vote that's cast while the ceiling is aside gives the measured limit" with scenarios {
+  network = "--delay 300ms --jitter 0 --duration 1s"
+  output = full_output_of("stall --from 0s --hold 1h --ceiling 1ms {network}")
+  sections = output.split_text("\nAt ").list()
+  expect sections[1..=4].all(section => section.contains("The limit is the ceiling: 1.0ms."))
+  expect sections[5].count("and the limit 1220.0ms.") == 3
+  expect sections[5].contains("The limit is the second-highest fair turnaround: 1220.0ms.")
+}
+
 test "orders that are never committed are reported" with scenarios {
   expect output_of("honest --loss 100").contains("still uncommitted 60s after the stations stopped")
 }
@@ -58,6 +76,7 @@ table Mistake  | arguments: Str              | message: Str {
   name         | "stall --faulty E"          | "--faulty must be A, B, C or D"
   backward_cut | "stall --cut A 2s 1s"       | "--cut has to end after it starts"
   no_interval  | "stall --order-interval 0s" | "--order-interval: has to be more than zero"
+  no_ceiling   | "stall --ceiling 0s"        | "--ceiling: has to be more than zero"
 }
 
 test "a wrong option is refused" with scenarios {

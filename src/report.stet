@@ -6,18 +6,20 @@ import ./hosts { Fault }
 import ./monitor { Measurements }
 import ./orders { Station }
 import ./replica { Charge }
-import ./simulation { grace_period }
-import ./thresholds { unknown }
+import ./simulation { Scenario, grace_period }
+import ./thresholds { measured_limit, unknown }
 
 // Describes a run, and compares it with one in which the replicas had only a fixed timeout.
-pub fn describe(fault: Fault?, measured: History, timed: History, timeout: Duration) -> Text {
-  var sections: List<Text> = [fault_line(fault)]
+pub fn describe(scenario: Scenario, measured: History, timed: History, timeout: Duration) -> Text {
+  var sections: List<Text> = [fault_line(scenario.fault)]
   for replacement in measured.replacements {
     sections.push(replacement_section(replacement, measured))
   }
 
   sections.push(closing_section(measured))
-  sections.push(service_section("With measured limits", measured))
+  var title = "With measured limits"
+  if scenario.policy.ceiling() is some(ceiling) { title.add(" and a ceiling of {ceiling}") }
+  sections.push(service_section(title, measured))
   sections.push(service_section("With only a timeout of {timeout}", timed))
   sections.join("\n")
 }
@@ -118,8 +120,19 @@ fn measurements_table(holder: ReplicaId, measurements: Measurements, occasion: S
 
   "  The reports that {replica_name(holder)} held {occasion}:\n"
     + indented(unicode.format_table(rows, [:left, :right, :right, :right, :right, :right, :right]))
-    + "  The limit is the second-highest fair turnaround: {milliseconds(measurements.limit())}.\n"
+    + limit_line(measurements)
     + "  The turnaround is the second-lowest wait: {milliseconds(measurements.turnaround())}.\n"
+}
+
+fn limit_line(measurements: Measurements) -> Text {
+  limit = milliseconds(measurements.limit())
+  measured = measured_limit(measurements.fair())
+  if measurements.limit() < measured {
+    fair = milliseconds(measured)
+    "  The limit is the ceiling: {limit}. The second-highest fair turnaround is {fair}.\n"
+  } else {
+    "  The limit is the second-highest fair turnaround: {limit}.\n"
+  }
 }
 
 fn service_section(title: Str, history: History) -> Text {

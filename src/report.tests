@@ -1,7 +1,7 @@
 import ./monitor { Report, Wait }
 import ./network { Conditions }
 import ./orders { Issuer }
-import ./simulation { Scenario, run }
+import ./simulation { run }
 
 test "the table shows each report, and the two figures that come from them" {
   var issuer = Issuer.new()
@@ -35,6 +35,18 @@ test "the table shows each report, and the two figures that come from them" {
     "  The limit is the second-highest fair turnaround: 48.0ms.",
     "  The turnaround is the second-lowest wait: 91.0ms.",
   ]
+}
+
+fn limit_line_for(fair: Duration, ceiling: Duration?) -> Text {
+  limit_line(Measurements { reports: [Report { fair }; 4], ceiling })
+}
+
+test limit_line_for {
+  48ms, none  => "  The limit is the second-highest fair turnaround: 48.0ms.\n"
+  48ms, 49ms  => "  The limit is the second-highest fair turnaround: 48.0ms.\n"
+  48ms, 48ms  => "  The limit is the second-highest fair turnaround: 48.0ms.\n"
+  48ms, 47ms  => "  The limit is the ceiling: 47.0ms. The second-highest fair turnaround is 48.0ms.\n"
+  unknown, 1s => "  The limit is the ceiling: 1000.0ms. The second-highest fair turnaround is unknown.\n"
 }
 
 test "a station's row has its mean and worst delays" {
