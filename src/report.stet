@@ -12,8 +12,10 @@ import ./thresholds { measured_limit, unknown }
 // Describes a run, and compares it with one in which the replicas had only a fixed timeout.
 pub fn describe(scenario: Scenario, measured: History, timed: History, timeout: Duration) -> Text {
   var sections: List<Text> = [fault_line(scenario.fault)]
+  charges = measured.charges.group_by(((_, charge)) => charge.view)
   for replacement in measured.replacements {
-    sections.push(replacement_section(replacement, measured))
+    cast = charges.get(replacement.view) else panic("a quorum has honest voters")
+    sections.push(replacement_section(replacement, cast))
   }
 
   sections.push(closing_section(measured))
@@ -27,9 +29,10 @@ pub fn describe(scenario: Scenario, measured: History, timed: History, timeout: 
 // Lists the committed orders by position, and where each replacement fell among them.
 pub fn ledger_listing(history: History) -> Text {
   var lines = "Committed orders\n"
+  replacements = history.replacements.group_by(replacement => replacement.committed_before)
   for position in 0..=history.orders.size {
-    for replacement in history.replacements {
-      if replacement.committed_before == position { lines.add("  ({succession(replacement)})\n") }
+    if replacements.get(position) is some(here) {
+      for replacement in here { lines.add("  ({succession(replacement)})\n") }
     }
 
     if history.orders.get(position) is some(order) { lines.add("  {position + 1}. {order}\n") }
@@ -57,14 +60,12 @@ fn succession(replacement: Replacement) -> Text {
   "{leader_name(replacement.view + 1)} replaces {leader_name(replacement.view)}"
 }
 
-fn replacement_section(replacement: Replacement, history: History) -> Text {
+// `cast` has the honest votes against this leader, including any that came too late to count.
+fn replacement_section(replacement: Replacement, cast: [(ReplicaId, Charge)]) -> Text {
   committed = replacement.committed_before.with_noun("order", "orders")
   var section =
     "At {moment(replacement.at)}, {succession(replacement)}, with {committed} committed.\n"
-  charges = history.charges.filter(((id, charge)) => {
-    charge.view == replacement.view and replacement.voters[id]
-  })
-
+  charges = cast.filter(((id, _)) => replacement.voters[id])
   for (id, charge) in charges { section.add(vote_line(id, charge)) }
   for id in 0..replica_count {
     if replacement.voters[id] and not charges.any(((voter, _)) => voter == id) {

@@ -73,8 +73,8 @@ test "a replacement shows each voter's own figures, and the reports that the fir
     conditions: Conditions { loss: 30 },
   })
 
-  section = replacement_section(history.replacements[0], history)
   charges = history.charges.filter(((_, charge)) => charge.view == 0)
+  section = replacement_section(history.replacements[0], charges)
   expect charges.size == 3
   for (id, charge) in charges {
     waited = charge.grounds.reports.map(report => report.longest?.length else 0s).sorted()[1]

@@ -25,3 +25,9 @@ done
 
 # Here nothing is proposed until C is back to cast the third vote.
 expect_linear stall --hold 1h
+
+# C has a wait that's over the ceiling at every heartbeat, and the leader stays.
+expect_linear honest --ceiling 100ms
+
+# The leader is replaced at every heartbeat.
+expect_linear honest --ceiling 1ms --log

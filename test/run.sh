@@ -30,6 +30,15 @@ simulate favor --order-interval 200us
 expect_text 'With measured limits: 1 replacement'
 simulate crash --faulty C --cut D 5s 305s --duration 6m
 
+# A remote site shelters a staller, until there's a ceiling.
+simulate stall --far C 200ms --hold 1100ms --duration 1m
+expect_text 'With measured limits: 0 replacements'
+simulate stall --far C 200ms --hold 1100ms --duration 1m --ceiling 100ms
+expect_text 'With measured limits and a ceiling of 100ms: 1 replacement'
+
+# A ceiling that the network can't meet, for ten minutes.
+simulate frame --delay 300ms --timeout 5s --duration 10m --ceiling 100ms
+
 code=0
 "$PROGRAM" stall --loss 101 2> out || code=$?
 [ "$code" = 2 ]
