@@ -95,6 +95,7 @@ type Node {
 }
   claim leads_to(@lineage, @block.id)
   claim @lineage.size == 0 or @lineage[@lineage.size - 1] == @block
+  claim every block in @lineage { not block.orders.is_empty() }
   claim is_in_sequence(orders_in(@lineage))
   claim every station in 0..station_count {
     @counts[station] == count_from(station, orders_in(@lineage))
@@ -130,6 +131,7 @@ pub fn BlockTree.has(self, id: BlockId) -> Bool { @indexes.has(id) }
 // The chain that leads to one of the tree's blocks.
 pub spec fn BlockTree.lineage(self, id: BlockId) -> [Block] {
   claim if @has(id) { leads_to(result, id) and is_in_sequence(orders_in(result)) }
+  claim every block in result { not block.orders.is_empty() }
 
   if @indexes.get(id) is some(at) { @nodes[at].lineage } else { [] }
 }

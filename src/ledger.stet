@@ -28,6 +28,9 @@ pub fn Ledger.commit(edit self, decision: Certificate<Commit>, tree: BlockTree) 
 
   claim @decision == decision and tree.holds(@head(), @chain)
 
+  // No block is empty, so a leader can't seem to make progress without committing an order.
+  claim if @head().height > (old self).head().height { @orders.size > (old @orders).size }
+
   head = @head()
   block = decision.statement.block
   if not tree.extends(block, head) { panic("quorums only conflict if two replicas are faulty") }
@@ -36,6 +39,7 @@ pub fn Ledger.commit(edit self, decision: Certificate<Commit>, tree: BlockTree) 
   prove tree.lineage(block) == @chain + blocks
   for at, next in blocks {
     invariant @orders == old @orders + orders_in(blocks[..at])
+    invariant @orders.size >= (old @orders).size + at
 
     @orders.extend(next.orders.value)
   }

@@ -1,7 +1,7 @@
 // One replica's watch on the leader: its own measurements, and the latest from each of the others.
 import ./cluster { ReplicaId, View, per_replica, replica_count }
 import ./orders { Order }
-import ./thresholds { PerReplica, turnaround_for, unknown }
+import ./thresholds { PerReplica, has_passed, turnaround_for, unknown }
 
 // A round trip is the slowest of this many pings.
 const pings_remembered = 10
@@ -11,6 +11,10 @@ const wait_memory = 500ms
 
 // How long an order has been kept waiting for a proposal.
 pub data Wait { order: Order, length: Duration }
+
+pub spec fn is_at_least(longest: Wait?, length: Duration) -> Bool {
+  longest is some(wait) and wait.length >= length
+}
 
 // A wait that's over the limit has to stay until the farthest replica's report of it has come in,
 // which takes a round trip. One within the limit mustn't outlast the slow pings that excuse it.
@@ -51,7 +55,12 @@ pub fn Measurements.waits(self) -> PerReplica {
   per_replica(id => @reports[id].longest?.length else 0s)
 }
 
-pub fn Measurements.limit(self) -> Duration { thresholds.limit(@fair(), @ceiling) }
+pub fn Measurements.limit(self) -> Duration {
+  // Whatever the reports say, the limit is never above a ceiling that's in force.
+  claim if @ceiling is some(ceiling) { result <= ceiling }
+
+  thresholds.limit(@fair(), @ceiling)
+}
 
 pub fn Measurements.turnaround(self) -> Duration { thresholds.turnaround(@waits()) }
 
@@ -67,7 +76,7 @@ pub fn Policy.ceiling(self) -> Duration? {
 
 pub type Monitor {
   id: ReplicaId,
-  policy: Policy,
+  pub readonly policy: Policy,
   pub readonly pings: [Deque<Duration>; replica_count],
   pub readonly waits: Deque<(Duration, Wait)> = Deque(),  // With the time that each was noted.
   // The longest wait that has passed a ceiling in force. It doesn't lapse, since a ceiling says
@@ -75,6 +84,8 @@ pub type Monitor {
   pub readonly overdue: Wait? = none,
   pub readonly latest: Measurements,
 }
+  claim if @overdue is some(wait) { has_passed(wait.length, @latest.ceiling) }
+  claim if @latest.ceiling is some(ceiling) { @policy == :capped(ceiling) }
 
 pub fn Monitor.new(id: ReplicaId, policy: Policy) -> Monitor {
   latest = Measurements { ceiling: policy.ceiling() }
@@ -96,6 +107,14 @@ pub fn Monitor.note_round_trip(edit self, peer: ReplicaId, length: Duration) {
 pub fn Monitor.note_wait(edit self, wait: Wait, now: Duration) {
   claim @waits.items() == (old @waits).items() + [(now, wait)]
 
+  // It's kept if it has passed the ceiling, unless one that's as long is kept already.
+  claim @overdue
+    == if has_passed(wait.length, @latest.ceiling) and not is_at_least(old @overdue, wait.length) {
+      wait
+    } else {
+      old @overdue
+    }
+
   @waits.push_back((now, wait))
   ceiling = @latest.ceiling else return
   if wait.length > (@overdue?.length else ceiling) { @overdue = wait }
@@ -112,7 +131,10 @@ pub fn Monitor.report(edit self, now: Duration) -> Report {
     }
   }
 
-  // An older wait is only held against a leader if it's over the limit, and then not for long.
+  // Nor do they ever hide one that has passed the ceiling.
+  claim if @overdue is some(wait) { is_at_least(result.longest, wait.length) }
+
+  // Any other older wait is only held against a leader if it's over the limit, and not for long.
   claim every entry in @waits.items() {
     if now - entry.0 > 500ms {
       entry.1.length > @latest.limit() and now - entry.0 <= 500ms + @latest.limit()
@@ -201,7 +223,11 @@ pub fn Monitor.conviction(self) -> Measurements? {
   }
 }
 
-pub fn Monitor.set_ceiling_aside(edit self) { @latest.ceiling = none }
+pub fn Monitor.set_ceiling_aside(edit self) {
+  proved require @overdue is none
+
+  @latest.ceiling = none
+}
 
 pub fn Monitor.restore_ceiling(edit self) { @latest.ceiling = @policy.ceiling() }
 

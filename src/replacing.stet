@@ -32,7 +32,7 @@ fn Replica.on_replacement(edit self, mandate: Certificate<Accusation>) {
 
   // If every replica has had its turn and nothing was committed, the network may be too slow for
   // the ceiling, and that mustn't stop the pumps.
-  if @view() - @last_commit_view >= replica_count { @monitor.set_ceiling_aside() }
+  if @voter.view - @last_commit_view >= replica_count { @monitor.set_ceiling_aside() }
   @broadcast(:replacement(mandate))
   @broadcast(:handover(handover, @uncommitted(handover.statement.locked().block)))
   @on_handover(handover)

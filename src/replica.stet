@@ -54,6 +54,24 @@ pub type Replica {
   claim every entry in @monitor.waits.items() {
     @term.watched_since is some(since) and entry.1.length <= entry.0 - since
   }
+  claim @monitor.overdue is none or @term.watched_since is not none
+  // The ceiling is in force, unless the replica has moved on by four leaders since its last commit.
+  claim @monitor.latest.ceiling
+    == if @monitor.policy is :capped(ceiling) and @view() < @last_commit_view + 4 {
+      ceiling
+    } else {
+      none
+    }
+  claim every method { @monitor.policy == (old @monitor).policy }
+  // Committing an order restarts that count, and nothing else does.
+  claim @last_commit_view <= @view()
+  claim every method {
+    if @ledger.orders.size > (old @ledger.orders).size {
+      @last_commit_view >= old @view()
+    } else {
+      @last_commit_view == old @last_commit_view
+    }
+  }
   // A peer's report only changes when it sends one, or loses its wait when the leader is replaced.
   claim every method except [receive, on_report] {
     every id in 0..replica_count { id == @id() or @keeps_report(id, old self) }
@@ -94,6 +112,8 @@ type Term {
 type Ballots { prepares: Tally<Prepare> = Tally.new(), commits: Tally<Commit> = Tally.new() }
 
 pub fn Replica.new(key: SigningKey, policy: Policy = :measured) -> Replica {
+  claim result.monitor.policy == policy and result.view() == 0
+
   Replica { key, voter: Voter.new(key), monitor: Monitor.new(key.owner, policy) }
 }
 

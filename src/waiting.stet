@@ -1,9 +1,10 @@
 // What claims mean by an order's wait. None of this runs.
 import ./cluster { ReplicaId, View, replica_count }
 import ./messages { Envelope }
-import ./monitor { Wait }
+import ./monitor { Wait, is_at_least }
 import ./orders { station_count }
 import ./pool { Arrival }
+import ./thresholds { has_passed }
 
 // The part of a replica's state that says how long its leader has kept orders waiting.
 pub spec data Watch {
@@ -12,6 +13,8 @@ pub spec data Watch {
   arrivals: [List<Arrival>; station_count],
   served: List<Int>,  // How many of each station's orders are committed or proposed.
   notes: List<(Duration, Wait)>,
+  ceiling: Duration?,  // The one that's in force.
+  overdue: Wait?,
 }
 
 // How long an order has waited on this leader, if it's unserved and the leader's clock is running.
@@ -21,8 +24,10 @@ spec fn Watch.wait_of(self, station: Int, number: Int, now: Duration) -> Duratio
   now - max(arrival.at, try @since)
 }
 
-spec fn Watch.has_noted(self, length: Duration, now: Duration) -> Bool {
-  any note in @notes { note.0 == now and note.1.length >= length }
+// Whether a wait has just been noted, and is kept for good if it has passed this ceiling.
+spec fn Watch.has_noted(self, length: Duration, now: Duration, ceiling: Duration?) -> Bool {
+  (any note in @notes { note.0 == now and note.1.length >= length })
+    and if has_passed(length, ceiling) { is_at_least(@overdue, length) }
 }
 
 pub spec fn Watch.is_running(self, wait: Wait, now: Duration) -> Bool {
@@ -36,7 +41,7 @@ pub spec fn Watch.is_running(self, wait: Wait, now: Duration) -> Bool {
 pub spec fn Watch.has_noted_every_wait(self, now: Duration) -> Bool {
   every station in 0..station_count {
     every number in 0..@arrivals[station].size {
-      if @wait_of(station, number, now) is some(length) { @has_noted(length, now) }
+      if @wait_of(station, number, now) is some(length) { @has_noted(length, now, @ceiling) }
     }
   }
 }
@@ -51,7 +56,10 @@ pub spec fn Watch.follows(self, earlier: Watch, now: Duration) -> Bool {
     })
     and @starts_waits_at(now, earlier)
     and if @view == earlier.view {
-      (earlier.since is none or @since == earlier.since) and @keeps_waits_of(earlier, now)
+      (earlier.since is none or @since == earlier.since)
+        and (earlier.ceiling is none or @ceiling == earlier.ceiling)
+        and (if earlier.overdue is some(wait) { is_at_least(@overdue, wait.length) })
+        and @keeps_waits_of(earlier, now)
     }
 }
 
@@ -70,7 +78,7 @@ spec fn Watch.keeps_waits_of(self, earlier: Watch, now: Duration) -> Bool {
   (every station in 0..station_count {
     every number in 0..earlier.arrivals[station].size {
       if earlier.wait_of(station, number, now) is some(length) {
-        @wait_of(station, number, now) == length or @has_noted(length, now)
+        @wait_of(station, number, now) == length or @has_noted(length, now, earlier.ceiling)
       }
     }
   })
@@ -96,7 +104,8 @@ pub spec fn Watch.is_reported_in(
   }
 }
 
-// Whether a wait is as long as any that's running, and any that was noted in the last half second.
+// Whether a wait is as long as any that's running, any that has passed the ceiling, and any that
+// was noted in the last half second.
 pub spec fn Watch.is_covered_by(self, longest: Wait?, now: Duration) -> Bool {
   opaque
 
@@ -105,13 +114,10 @@ pub spec fn Watch.is_covered_by(self, longest: Wait?, now: Duration) -> Bool {
       if @wait_of(station, number, now) is some(length) { is_at_least(longest, length) }
     }
   })
+    and (if @overdue is some(wait) { is_at_least(longest, wait.length) })
     and every note in @notes {
       if now - note.0 <= 500ms { is_at_least(longest, note.1.length) }
     }
-}
-
-spec fn is_at_least(longest: Wait?, length: Duration) -> Bool {
-  longest is some(wait) and wait.length >= length
 }
 
 // These let the prover join a method's steps together, without opening `follows`.

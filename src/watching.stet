@@ -8,6 +8,8 @@ spec fn Replica.watch(self) -> Watch {
     arrivals: @pool.arrivals,
     served: [@served_from(0), @served_from(1), @served_from(2), @served_from(3)],
     notes: @monitor.waits.items(),
+    ceiling: @monitor.latest.ceiling,
+    overdue: @monitor.overdue,
   }
 }
 
@@ -59,6 +61,9 @@ fn Replica.note_oldest_wait(edit self) {
   claim every note in @monitor.waits.items() {
     (old @monitor).waits.items().has(note) or (note.0 == @now and @watch().is_running(note.1, @now))
   }
+
+  claim @monitor.overdue == (old @monitor).overdue
+    or (@monitor.overdue is some(wait) and @watch().is_running(wait, @now))
 
   watched_since = @term.watched_since else return
   oldest = @pool.oldest_waiting(@served()) else return
