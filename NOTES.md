@@ -1,6 +1,14 @@
 # Notes
 
 ## Open questions
+- **Should committing any order bring the ceiling back, or only committing the oldest?** It's any
+  order, as the owner asked, and that leaves a gap in rule 5. If the ceiling is too low for an
+  honest leader and one replica is remote, a faulty replica can help to vote out each honest leader
+  before it commits. In its own turn it commits other stations' orders, which restarts the count, so
+  one station waits until the others pause. No scenario of the command does both. A trial liar that
+  did, at `--far C 200ms --ceiling 1ms`, held hilltop back for all of a two-minute run, but for
+  under 3s at a ceiling of 10ms. The alternative is to count the four leaders from the arrival of
+  the oldest uncommitted order, which would set the ceiling aside more often.
 - **Does a wait that ended while the ceiling was set aside count as having passed it?** No, since
   the ceiling wasn't in force. When the ceiling is back, such a wait is judged against it, but it
   lapses like any other. The alternative is to keep it too, which would hold against a leader for
@@ -16,7 +24,7 @@ These assume that at most one of the four replicas is faulty.
 3. One replica's invented timings can't convict a leader, or save one that the rest find too slow.
 4. A leader is judged by the oldest waiting order, however quickly it serves other stations.
 5. A leader that falls short is replaced, and every order is committed once the network delivers,
-   however low the ceiling.
+   however low the ceiling (but see the first open question).
 6. Only orders that a station issued are committed, each once, in the order that it issued them.
 7. While the ceiling is in force, nothing that one replica says or delays lifts the limit above it.
    A leader that keeps three honest replicas waiting past it, even for one order, is replaced once
@@ -45,7 +53,8 @@ The owner has settled the first five.
 - A round trip is the slowest of the last ten pings. With no ceiling in force, no leader is found
   slow until three replicas have each reported round trips to two peers.
 - Once a wait has passed a ceiling that's in force, it or a longer one is reported for as long as
-  that leader stays.
+  that leader stays. So waits at different times add up: with `--ceiling 100ms`,
+  `frame --cut B 3s 3.2s --cut C 6s 6.2s` removes A, and with no ceiling it doesn't.
 - Any other wait is still reported for half a second after it ends. If it's over the limit in force,
   it's reported for the length of that limit as well, so that a distant replica's report of it
   arrives in time.

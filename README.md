@@ -37,6 +37,33 @@ has only a 1s timeout, where nobody is replaced and orders take over 900ms.
 A seed repeats a run exactly, and a simulated hour takes about 12 seconds. The exit code is 2 for a
 wrong option, 3 if output was lost, and 1 if honest replicas disagreed, which would be a bug.
 
+## A remote site, and the ceiling
+**Without a ceiling, a liar can raise the limit to the farthest honest replica's figure.** Here C is
+200ms away. A calls an hour fair, so it keeps its place, and orders take 1.1s on average.
+
+    out/stallwatch stall --far C 200ms --hold 1100ms --duration 1m
+
+    A leads to the end.
+      ...
+      The limit is the second-highest fair turnaround: 1219.5ms.
+      The turnaround is the second-lowest wait: 1120.3ms.
+
+`--ceiling TIME` says how long is too long. With it, A goes within half a second of its first stall,
+and orders take about 30ms on average.
+
+    out/stallwatch stall --far C 200ms --hold 1100ms --duration 1m --ceiling 100ms
+
+    At 2.489s, B replaces A, with 77 orders committed.
+      ...
+      The limit is the ceiling: 100.0ms. The second-highest fair turnaround is 1207.7ms.
+      The turnaround is the second-lowest wait: 107.5ms.
+
+**A ceiling that's too low costs honest leaders their place, and makes orders slower.** In
+`honest --delay 300ms`, nobody is replaced and orders take about 1.5s. With `--ceiling 100ms`, eight
+leaders are replaced and orders take about 4.5s. The pumps don't stop, because a replica sets the
+ceiling aside after four leaders with no commit, until it next commits an order. But a faulty
+replica could use such a ceiling to hold one station back while the others stay busy (NOTES.md).
+
 ## How it works
 The design follows Prime (Amir, Coan, Kirsch and Lane), and tolerates one faulty replica.
 
@@ -44,8 +71,9 @@ The design follows Prime (Amir, Coan, Kirsch and Lane), and tolerates one faulty
 2. Every 100ms, each pings the others. Its **fair turnaround** is twice the sum of its middle round
    trip and the leader's 10ms batch interval.
 3. Each reports that figure, and how long its oldest order has had to **wait** for a proposal.
-4. The **limit** is the second-highest fair turnaround, and the leader's **turnaround** is the
-   second-lowest wait. A replica that finds the turnaround over the limit votes against the leader.
+4. The **limit** is the second-highest fair turnaround, or the ceiling if that's in force and lower.
+   The leader's **turnaround** is the second-lowest wait. A replica that finds the turnaround over
+   the limit votes against the leader.
 5. Three votes put the next replica in charge. It has to build on the latest block that three
    replicas' handovers show to be locked, which keeps committed orders in place.
 
@@ -77,12 +105,20 @@ These hold whatever a replica is sent, in any order, so long as at most one repl
 - A replica only notes a wait that an order really had, and only under the present leader. A wait
   that's reported in another view, or is left from the last one, doesn't count.
 - A heartbeat's report goes out as it was worked out. Its wait was noted in the last half second,
-  or else it's over the limit, and older by no more than that limit.
+  or it's over the limit and older by no more than that limit, or it passed a ceiling in force.
+
+**The ceiling**
+- A replica's ceiling is in force unless it has moved on by four leaders since it last committed an
+  order, or since the start. One with only a timeout has no ceiling.
+- While it's in force, no report or delay lifts the limit above it. A ceiling never raises a limit.
+- Once a wait has passed a ceiling in force, every heartbeat under that leader reports a wait that's
+  at least as long, again leaving out one at which the leader is replaced.
 
 **One liar**
 - Whichever replica lies, reports only convict a leader if two of the others each waited longer than
-  two of the others call fair. They always convict if all three waited longer than any of the three
-  calls fair. A report only speaks for the replica that sent it.
+  a ceiling in force, or than two of the others call fair. They always convict if all three waited
+  longer than that ceiling, or than any of the three calls fair. A report only speaks for the
+  replica that sent it.
 - A pong only times its sender, and only if it returns the replica's own ping. A ping is answered to
   its sender alone. No one peer's pongs can move a fair turnaround outside what the other two
   peers' give.
@@ -100,11 +136,13 @@ anything is ever committed, or that a replica never panics.
 
 ## What's only tested
 - That a leader which stalls, favors, forks or crashes is replaced, and that an honest one on a
-  steady network isn't, even if it's framed.
-- That one stall is enough, however far apart the followers are, if it's longer than any calls fair.
-- That every order is committed, despite loss and outages. Tests also try this against an adversary
-  that votes for everything, forks, and loses, delays and replays messages, and after leaders that
-  leave their blocks half committed.
+  steady network isn't, even if it's framed, unless the ceiling is too low for that network.
+- That one stall is enough, however far apart the followers are, if it's longer than any calls fair
+  or than a ceiling in force.
+- That every order is committed, despite loss, outages and a ceiling that's too low. Tests also try
+  this against an adversary that votes for everything, forks, and loses, delays and replays
+  messages, and after leaders that leave their blocks half committed. In each test, the stations
+  stop in the end.
 - That heartbeats come every 100ms, and that orders, proposals, votes and handovers are passed on
   and repeated.
 - That a fair turnaround is twice a round trip and a batch interval, and that an old round trip is
