@@ -70,5 +70,7 @@ The owner has settled the first five.
 - An order's printed delay runs from its issue until the first honest replica commits it.
 - A run ends when the stations have stopped and every honest replica has every order, or else 60s
   after they stop. Orders that are left uncommitted are reported, and the exit code is still 0.
+  On a very slow network, the four leaders that a low ceiling costs can use up those 60s, as in
+  `honest --delay 4s --ceiling 1ms`.
 - A faulty replica follows the rules until `--from`, and whenever its fault doesn't fit its role,
   as with a staller that no longer leads. Options that a scenario has no use for are ignored.
