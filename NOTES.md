@@ -1,18 +1,10 @@
 # Notes
 
 ## Open questions
-- **Should committing any order bring the ceiling back, or only committing the oldest?** It's any
-  order, as the owner asked, and that leaves a gap in rule 5. If the ceiling is too low for an
-  honest leader and one replica is remote, a faulty replica can help to vote out each honest leader
-  before it commits. In its own turn it commits other stations' orders, which restarts the count, so
-  one station waits until the others pause. No scenario of the command does both. A trial liar that
-  did, at `--far C 200ms --ceiling 1ms`, held hilltop back for all of a two-minute run, but for
-  under 3s at a ceiling of 10ms. The alternative is to count the four leaders from the arrival of
-  the oldest uncommitted order, which would set the ceiling aside more often.
-- **Does a wait that ended while the ceiling was set aside count as having passed it?** No, since
-  the ceiling wasn't in force. When the ceiling is back, such a wait is judged against it, but it
-  lapses like any other. The alternative is to keep it too, which would hold against a leader for
-  good a wait that was allowed at the time.
+- **Has an order "reached" a replica that still lacks an earlier one from its station?** Yes, since
+  the replica holds it. So its four leaders count from then, though its wait only starts once the
+  earlier ones are there. The alternative is to start both together, which would keep the ceiling in
+  force a little longer after lost messages.
 
 ## Rules that must always hold
 These assume that at most one of the four replicas is faulty.
@@ -24,11 +16,15 @@ These assume that at most one of the four replicas is faulty.
 3. One replica's invented timings can't convict a leader, or save one that the rest find too slow.
 4. A leader is judged by the oldest waiting order, however quickly it serves other stations.
 5. A leader that falls short is replaced, and every order is committed once the network delivers,
-   however low the ceiling (but see the first open question).
-6. Only orders that a station issued are committed, each once, in the order that it issued them.
+   however low the ceiling, and even if the other stations never pause.
+6. Whatever the site, only orders that its stations issued are committed, each once, as it was
+   issued, and in the order that its station issued them.
 7. While the ceiling is in force, nothing that one replica says or delays lifts the limit above it.
    A leader that keeps three honest replicas waiting past it, even for one order, is replaced once
    their messages arrive, however far apart they are.
+8. An order is only counted on time if an honest replica committed it within its deadline, and no
+   such order is counted late.
+9. A deadline never changes what the replicas do.
 
 ## Other rules
 The owner has settled the first five.
@@ -46,9 +42,10 @@ The owner has settled the first five.
 - `--ceiling` has to be more than zero, and never affects the run with only a timeout.
 - While a ceiling is in force, the limit is the lower of it and the second-highest fair turnaround.
   That holds from the start, while the fair turnarounds are unknown.
-- A replica that has moved on by four leaders since it last committed an order, or since the start,
-  sets the ceiling aside until it next commits one. Nothing else sets it aside. Leaders that it
-  skipped while it was cut off count too.
+- A replica sets the ceiling aside just while it holds an uncommitted order that reached it four or
+  more leaders ago. Leaders that it skipped while it was cut off count too. Committing other orders
+  doesn't bring the ceiling back.
+- A wait that ended while the ceiling was aside hasn't passed it, and lapses like any other.
 - A turnaround that equals the limit is allowed. A leader with nothing to order is never too slow.
 - A round trip is the slowest of the last ten pings. With no ceiling in force, no leader is found
   slow until three replicas have each reported round trips to two peers.
@@ -74,3 +71,14 @@ The owner has settled the first five.
   `honest --delay 4s --ceiling 1ms`.
 - A faulty replica follows the rules until `--from`, and whenever its fault doesn't fit its role,
   as with a staller that no longer leads. Options that a scenario has no use for are ignored.
+- A site's file applies to both runs. Before a pair's first `link` entry, `--delay` holds for it.
+- A message goes by the link's entry that's in force when it's sent. So one that's on its way when
+  the link goes down still arrives, and after a link speeds up, messages queue behind slower ones.
+- If a site has any `order`, `--order-interval` is ignored, and the stations stop at `--duration` or
+  the last order, whichever is later. An order goes before a replica's batch that's due at the same
+  moment, apart from A's first at 0s.
+- A delay that equals the deadline is on time. The two are compared to the microsecond, so a late
+  order can be printed with a delay that rounds to its deadline.
+- An order that's uncommitted when the run ends is late, even if its deadline is still to come.
+- In a site's file, replicas' names may be in either case, and every other word is in lower case. A
+  time is one word. A comment may be in any encoding, and a leading byte-order mark is ignored.
