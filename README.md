@@ -61,8 +61,7 @@ and orders take about 30ms on average.
 **A ceiling that's too low costs honest leaders their place, and makes orders slower.** In
 `honest --delay 300ms`, nobody is replaced and orders take about 1.5s. With `--ceiling 100ms`, eight
 leaders are replaced and orders take about 4.5s. The pumps don't stop, because a replica sets the
-ceiling aside after four leaders with no commit, until it next commits an order. But a faulty
-replica could use such a ceiling to hold one station back while the others stay busy (NOTES.md).
+ceiling aside while it holds an uncommitted order that reached it four or more leaders ago.
 
 ## How it works
 The design follows Prime (Amir, Coan, Kirsch and Lane), and tolerates one faulty replica.
@@ -108,8 +107,9 @@ These hold whatever a replica is sent, in any order, so long as at most one repl
   or it's over the limit and older by no more than that limit, or it passed a ceiling in force.
 
 **The ceiling**
-- A replica's ceiling is in force unless it has moved on by four leaders since it last committed an
-  order, or since the start. One with only a timeout has no ceiling.
+- A replica's ceiling is in force unless it holds an uncommitted order that reached it four or more
+  leaders ago. Neither hearing of that order again nor committing others restarts its count. A
+  replica with only a timeout has no ceiling.
 - While it's in force, no report or delay lifts the limit above it. A ceiling never raises a limit.
 - Once a wait has passed a ceiling in force, every heartbeat under that leader reports a wait that's
   at least as long, again leaving out one at which the leader is replaced.

@@ -36,10 +36,16 @@ fn Follower.enter(edit self, view: View, at: Duration) -> ignorable List<Envelop
   @hear(2, :replacement(certify(Accusation { view: view - 1 })), at)
 }
 
-// Shows it that the first leader's quorum committed this order, as the first of all.
-fn Follower.commit(edit self, order: Order, at: Duration) {
-  block = Block.new(genesis, [order])
-  @hear(2, :decision(certify(Commit { view: 0, block: block.id }), [block]), at)
+// Shows it that the first leader's quorum committed these orders, each in a block of its own.
+fn Follower.commit(edit self, orders: [Order], at: Duration) {
+  var blocks = List<Block>(), tip = genesis
+  for order in orders {
+    block = Block.new(tip, [order])
+    tip = block.id
+    blocks.push(block)
+  }
+
+  @hear(2, :decision(certify(Commit { view: 0, block: tip }), blocks), at)
 }
 
 // What it sends the others at a heartbeat.
@@ -232,47 +238,77 @@ test "a peer is asked for missing blocks once in a heartbeat" {
   expect follower.hear(1, bare, 110ms) == request
 }
 
-test "the ceiling is set aside at the fourth leader since the start, or since the last commit" {
+test "the ceiling is aside from an order's fourth leader until that order is committed" {
   var follower = Follower.with_ceiling(100ms)
-  order = follower.order(:harbor, 0s)
+  first = follower.order(:harbor, 0s)
   for view in 1..=6 {
     follower.enter(view, view * 1s)
     expect follower.ceiling() == if view < 4 { 100ms } else { none }
   }
 
-  // The decision is from the first view, but the count starts from the one that it's in.
-  follower.commit(order, 6s)
+  // Committing an order that came later doesn't bring it back.
+  other = follower.order(:intake, 6s)
+  follower.commit([other], 6s)
+  expect follower.replica.ledger.orders == [other] and follower.ceiling() is none
+
+  // The next order has a count of its own, which hearing of it again doesn't restart.
+  second = follower.order(:harbor, 6s)
+  follower.commit([other, first], 6s)
   expect follower.ceiling() == 100ms
   for view in 7..=10 {
+    follower.hear(0, :orders([first, second]), view * 1s)
     follower.enter(view, view * 1s)
     expect follower.ceiling() == if view < 10 { 100ms } else { none }
   }
 
   // Hearing of that decision again commits nothing.
-  follower.commit(order, 11s)
+  follower.commit([other, first], 11s)
   expect follower.ceiling() is none
+}
+
+test "the ceiling stays aside until the last of the old orders is committed" {
+  var follower = Follower.with_ceiling(100ms)
+  orders = [follower.order(:harbor, 0s), follower.order(each(Station.harbor, :intake), 0s)]
+  follower.enter(4, 1s)
+  follower.commit(orders[..1], 2s)
+  expect follower.ceiling() is none
+  follower.commit(orders, 3s)
+  expect follower.ceiling() == 100ms
+}
+
+test "a replica with no uncommitted order keeps the ceiling, however many leaders go" {
+  var follower = Follower.with_ceiling(100ms)
+  follower.enter(9, 1s)
+  expect follower.ceiling() == 100ms
 }
 
 test "leaders that a replica skips count toward setting the ceiling aside" {
   var follower = Follower.with_ceiling(100ms)
+  _ = follower.order(:harbor, 0s)
   view = each(3, 4, 9)
   follower.enter(view, 1s)
   expect follower.ceiling() == if view == 3 { 100ms } else { none }
+}
+
+test "an order that overtakes an earlier one counts its leaders from when it came" {
+  var follower = Follower.with_ceiling(100ms)
+  first = follower.issuer.issue(:harbor)
+  _ = follower.order(:harbor, 0s)
+  follower.enter(3, 1s)
+  follower.commit([first], 1s)
+  follower.enter(4, 2s)
+  expect follower.ceiling() is none
 }
 
 test "a wait that ended while the ceiling was aside lapses, but one that runs on has passed it" {
   var follower = Follower.with_ceiling(100ms)
   first = follower.order(:harbor, 0s)
   runs_on = each(false, true)
-  second: Order? = if runs_on { follower.order(:harbor, 0s) } else { none }
   follower.enter(4, 0s)
+  second: Order? = if runs_on { follower.order(:harbor, 0s) } else { none }
   for id in 0..2 { follower.hear(id, :handover(handover(id, 4), []), 0s) }
-  follower.commit(first, 1s)
-
-  if second is some(order) {
-    block = Block.new(Block.new(genesis, [first]).id, [order])
-    follower.hear(2, :decision(certify(Commit { view: 4, block: block.id }), [block]), 1s)
-  }
+  follower.commit([first], 1s)
+  if second is some(order) { follower.commit([first, order], 1s) }
 
   expect follower.report(1.6s).longest?.length == 1s
   expect follower.report(1.7s).longest == second.map(order => Wait { order, length: 1s })

@@ -30,9 +30,10 @@ fn Replica.on_replacement(edit self, mandate: Certificate<Accusation>) {
   @term = Term {}
   @monitor.forget_waits()
 
-  // If every replica has had its turn and nothing was committed, the network may be too slow for
-  // the ceiling, and that mustn't stop the pumps.
-  if @voter.view - @last_commit_view >= replica_count { @monitor.set_ceiling_aside() }
+  // If every replica has had its turn and an order is still uncommitted, the network may be too
+  // slow for the ceiling, and that mustn't stop any station's pump.
+  committed = @tree.counts(@ledger.head())
+  if @receipts.has_stuck_order(committed, @voter.view) { @monitor.set_ceiling_aside() }
   @broadcast(:replacement(mandate))
   @broadcast(:handover(handover, @uncommitted(handover.statement.locked().block)))
   @on_handover(handover)

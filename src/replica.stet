@@ -11,6 +11,7 @@ import ./messages { Accusation, Commit, Envelope, Handover, Message, Ping, Prepa
 import ./monitor { Measurements, Monitor, Policy, Report, Wait }
 import ./orders { Counts, Order, count_from, no_orders, per_station, station_count }
 import ./pool { Arrival, Pool }
+import ./receipts { Receipt, Receipts }
 import ./signatures { Certificate, Signed, Signers, SigningKey, Tally }
 import ./thresholds { has_honest_witnesses }
 import ./voter { Voter, is_fork, starting_point }
@@ -28,11 +29,11 @@ pub type Replica {
   key: SigningKey,
   now: Duration = 0s,
   pool: Pool = Pool.new(),
+  receipts: Receipts = Receipts.new(),
   tree: BlockTree = BlockTree.new(),
   voter: Voter,
   monitor: Monitor,
   term: Term = Term { watched_since: 0s },
-  last_commit_view: View = 0,  // The view that it was in when it last committed an order.
   next_heartbeat: Duration = 0s,
   // For blocks, since the last heartbeat.
   has_asked: [Bool; replica_count] = [false; replica_count],
@@ -55,21 +56,16 @@ pub type Replica {
     @term.watched_since is some(since) and entry.1.length <= entry.0 - since
   }
   claim @monitor.overdue is none or @term.watched_since is not none
-  // The ceiling is in force, unless the replica has moved on by four leaders since its last commit.
+  // The ceiling is in force, unless it holds an uncommitted order from four or more leaders ago.
   claim @monitor.latest.ceiling
-    == if @monitor.policy is :capped(ceiling) and @view() < @last_commit_view + 4 {
-      ceiling
-    } else {
-      none
-    }
+    == if @monitor.policy is :capped(ceiling) and not @holds_stuck_order() { ceiling } else { none }
   claim every method { @monitor.policy == (old @monitor).policy }
-  // Committing an order restarts that count, and nothing else does.
-  claim @last_commit_view <= @view()
+  // Nothing restarts that count, and none starts before its order has come.
+  claim every receipt in @receipts.all { receipt.view <= @view() }
+  claim every method { (old @receipts.all).is_prefix_of(@receipts.all) }
   claim every method {
-    if @ledger.orders.size > (old @ledger.orders).size {
-      @last_commit_view >= old @view()
-    } else {
-      @last_commit_view == old @last_commit_view
+    every at in (old @receipts.all).size..@receipts.all.size {
+      @receipts.all[at].view >= old @view()
     }
   }
   // A peer's report only changes when it sends one, or loses its wait when the leader is replaced.
@@ -139,6 +135,8 @@ pub fn Replica.submit(edit self, order: Order, now: Duration) -> List<Envelope> 
     @pool.arrivals[Int(order.station)].get(order.number) == Arrival { order, at: now }
   }
 
+  claim @receipts.all.has(Receipt { order, view: @view() })
+
   @now = now
   @share([order])
   replace(edit @outbox, [])
@@ -171,6 +169,10 @@ pub fn Replica.receive(
     } else {
       @keeps_report(id, old self)
     }
+  }
+
+  claim if message is :orders(orders) {
+    every order in orders { @receipts.all.has(Receipt { order, view: @view() }) }
   }
 
   // It ignores no report that convicts the leader, no third accusation and no certificate of them.
@@ -237,8 +239,14 @@ fn Replica.heartbeat(edit self) {
 
 // Keeps the orders that are new, and passes them on, so that the leader can't plead ignorance.
 fn Replica.share(edit self, orders: [Order]) {
+  claim every order in orders { @receipts.all.has(Receipt { order, view: @view() }) }
+
   var fresh = List<Order>()
-  for order in orders { fresh.append(@pool.add(order, @now)) }
+  for order in orders {
+    @receipts.note(order, @view())
+    fresh.append(@pool.add(order, @now))
+  }
+
   prove @watch().follows(old @watch(), @now) by {
     (old @watch()).goes_on_with(@pool.arrivals, @now)
   }

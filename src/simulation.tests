@@ -1,3 +1,4 @@
+import ./blocks { Block }
 import ./cluster { per_replica }
 import ./hosts { Misconduct }
 import ./network { Outage, Percent }
@@ -272,4 +273,49 @@ test "every order is committed in one position, whatever the fault, loss, outage
   expect_complete(run(scenario), faulty: replica)
   capped = Scenario { ..scenario, policy: :capped(ceiling * 1ms + 1us) }
   expect_complete(run(capped), faulty: replica)
+}
+
+fn has_hilltop(block: Block) -> Bool { block.orders.value.any(order => order.station == :hilltop) }
+
+// Drops what would tell a replica of hilltop's orders, short of their being committed.
+fn without_hilltop(input: Input) -> Input? {
+  match input {
+    :order(order) if order.station == :hilltop => none
+    :message(from, :orders(orders)) => {
+      Input.message(from, :orders(orders.filter(order => order.station != :hilltop)))
+    }
+    :message(_, :proposal(_, blocks) | :handover(_, blocks)) if blocks.any(has_hilltop) => none
+    else => input
+  }
+}
+
+// The liar helps to vote out each honest leader, whose commits have to wait for the remote C. In
+// its own turn it commits the other stations' orders. No station pauses while the test looks on.
+test "a liar can't use a low ceiling to hold one station back while the others stay busy" (
+  seed: u32,
+) {
+  liar: ReplicaId = each(0, 1)  // Hilltop hands its orders straight to the other two.
+  var world = World.new(Scenario {
+    policy: :capped(1ms),
+    fault: Fault { replica: liar, misconduct: :frame, from: 0s },
+    conditions: Conditions { extra_delays: [0s, 0s, 200ms, 0s] },
+    length: 1h,
+    seed,
+  })
+
+  while world.queue.pop(is_due_before) is some(next) and next.at <= 10s {
+    match next.event {
+      :issue(station) => world.issue(station, next.at)
+      :input(id, input) => {
+        heard = if id == liar { without_hilltop(input) else continue } else { input }
+        world.step(id, heard, next.at)
+      }
+    }
+  }
+
+  expect world.history.replacements.size >= 4
+  for service in world.history.service {
+    expect service.delays.size >= service.issued_at.count(at => at <= 5s)
+    expect service.delays.all(delay => delay < 5s)
+  }
 }

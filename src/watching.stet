@@ -17,6 +17,13 @@ spec fn Replica.served_from(self, station: Int) -> Int {
   max(count_from(station, @ledger.orders), count_from(station, orders_in(@voter.chain)))
 }
 
+spec fn Replica.holds_stuck_order(self) -> Bool {
+  any receipt in @receipts.all {
+    receipt.order.number >= count_from(Int(receipt.order.station), @ledger.orders)
+      and receipt.view + 4 <= @view()
+  }
+}
+
 fn Replica.measure(edit self) {
   claim (old @watch()).is_reported_in(@outbox, @id(), @now)
 
