@@ -19,4 +19,12 @@ pub fn leader_of(view: View) -> ReplicaId { view % replica_count }
 
 pub fn replica_name(id: ReplicaId) -> Str { ["A", "B", "C", "D"][id] }
 
+pub fn replica_named(name: Str) -> ReplicaId? {
+  for id in 0..replica_count {
+    if name.equals_no_case_ascii(replica_name(id)) { return id }
+  }
+
+  none
+}
+
 expect [0, 1, 3, 4].map(view => replica_name(leader_of(view))) == ["A", "B", "D", "A"]

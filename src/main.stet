@@ -3,7 +3,7 @@
 // Simulates a scenario twice, with measured limits and with an ordinary timeout, and prints both.
 import cli
 import io
-import ./cluster { ReplicaId, replica_count, replica_name }
+import ./cluster { ReplicaId, replica_count, replica_name, replica_named }
 import ./history { Disagreement }
 import ./hosts { Fault, Host, Misconduct }
 import ./monitor { Monitor }
@@ -12,7 +12,8 @@ import ./orders { Station }
 import ./replica { Replica }
 import ./report
 import ./signatures { SigningKey }
-import ./simulation { Interval, Scenario }
+import ./simulation { Interval, Scenario, Span }
+import ./site { Site, WrongLine, parse_site }
 import ./thresholds { PerReplica }
 import ./voter { Voter }
 
@@ -39,8 +40,6 @@ type Kind =
   | crash   // a replica stops
   | honest  // no replica is faulty
 
-type Span = Duration where it >= 0s, "can't be negative"
-
 type ReplicaName { id: ReplicaId }
 
 ReplicaName is Shown {
@@ -50,13 +49,7 @@ ReplicaName is Shown {
 ReplicaName is FromText {
   misfit = "must be A, B, C or D"
 
-  fn read(text: Str) -> ReplicaName? {
-    for id in 0..replica_count {
-      if text.equals_no_case_ascii(replica_name(id)) { return ReplicaName { id } }
-    }
-
-    none
-  }
+  fn read(text: Str) -> ReplicaName? { ReplicaName { id: try replica_named(text) } }
 }
 
 // Simulates four replicas that order pump commands, and vote out a leader that's too slow.
@@ -75,6 +68,7 @@ data Options {
   loss: Percent = 0,  // the percentage of messages that are lost
   far: List<(ReplicaName, Span)>,  // add a delay to one replica's links
   cut: List<(ReplicaName, Span, Span)>,  // cut one replica off from the others for a time
+  site: cli.File?,  // a file of the site's own links
   seed: Int = 1,  // the same seed repeats a run
   log: Bool,  // also list the committed orders
 } where cut.all(((_, start, end)) => start < end), "--cut has to end after it starts"
@@ -101,22 +95,29 @@ fn Options.fault(self) -> Fault? {
   Fault { replica, misconduct, from: @from }
 }
 
-fn Options.scenario(self) -> Scenario {
+fn Options.scenario(self, site: Site) -> Scenario {
   var extra_delays: PerReplica = [0s; replica_count]
   for (replica, delay) in @far { extra_delays[replica.id] += delay }
   outages = @cut.map(((replica, from, until)) => Outage { replica: replica.id, from, until })
   Scenario {
     policy: if @ceiling is some(ceiling) { :capped(ceiling) } else { :measured },
     fault: @fault(),
-    conditions: Conditions { delay: @delay, extra_delays, jitter: @jitter, loss: @loss, outages },
+    conditions: Conditions {
+      delay: @delay,
+      links: site.links,
+      extra_delays,
+      jitter: @jitter,
+      loss: @loss,
+      outages,
+    },
     length: @duration,
     order_interval: @order_interval,
     seed: @seed,
   }
 }
 
-fn compare(options: Options) -> Text {
-  scenario = options.scenario()
+fn compare(options: Options, site: Site) -> Text {
+  scenario = options.scenario(site)
   measured = simulation.run(scenario)
   timed = simulation.run(Scenario { ..scenario, policy: :fixed(options.timeout) })
   description = report.describe(scenario, measured, timed, options.timeout)
@@ -125,7 +126,19 @@ fn compare(options: Options) -> Text {
 
 fn main() -> u8 {
   options = cli.read<Options>("stallwatch") catch e { return cli.report(e) }
-  output = compare(options) catch Disagreement { replica, position } {
+  var site = Site {}
+  if options.site is some(file) {
+    site = parse_site(io.reader(file.path()).read_all()) catch e {
+      return match e {
+        io.Error(reason) => io.report(2, "stallwatch: {reason}")
+        WrongLine(line) => {
+          io.report(2, "stallwatch: {file}: line {line.number}: {line.problem.reason}")
+        }
+      }
+    }
+  }
+
+  output = compare(options, site) catch Disagreement { replica, position } {
     name = replica_name(replica)
     return io.report(1, "stallwatch: {name} committed a different order at position {position + 1}")
   }

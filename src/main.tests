@@ -1,5 +1,5 @@
 // These tests run the real main on a simulated machine.
-import server/scenarios { CommandResult, run_command }
+import server/scenarios { CommandResult, run_command, write_file }
 
 fn full_output_of(arguments: Str) -> Text {
   var output = ""
@@ -383,4 +383,47 @@ test "a ceiling above the measured limit doesn't remove a sheltered staller" wit
         harbor        102        102     167.7ms     1127.6ms
 
     """
+}
+
+fn run_at_site(arguments: Str, site: Str) -> CommandResult {
+  var result = CommandResult {}
+  scenarios.run(main, autostart: false, () => {
+    write_file("site.txt", site)
+    result = run_command("{arguments} --site site.txt")
+  })
+
+  result
+}
+
+test "a site's links replace --delay, in both runs" with scenarios {
+  site = ["A B", "A C", "A D", "B C", "B D", "C D"].map(pair => "link {pair} 20ms\n").join("")
+  expect run_at_site("stall --delay 1s --from 200ms --duration 1s", site)
+    == CommandResult { stdout: output_of("stall --delay 20ms") }
+}
+
+test "a site with nothing in it changes nothing" with scenarios {
+  expect run_at_site("favor --loss 5 --from 200ms --duration 1s", "# To do\n")
+    == CommandResult { stdout: output_of("favor --loss 5") }
+}
+
+test "a wrong file is refused at its first wrong line" with scenarios {
+  site = """
+    # The radio link.
+    link A C 40ms
+
+    link A C 90ms from 1s
+    link C A down from 1000ms
+    deadline hilltop 0s
+
+    """
+
+  stderr = "stallwatch: site.txt: line 5: this pair already has an entry for this time\n"
+  expect run_at_site("honest", site) == CommandResult { exit_code: 2, stderr }
+}
+
+test "a file that can't be read is named" with scenarios {
+  scenarios.run(main, autostart: false, () => {
+    stderr = "stallwatch: \"nowhere.txt\": no such file or folder\n"
+    expect run_command("honest --site nowhere.txt") == CommandResult { exit_code: 2, stderr }
+  })
 }

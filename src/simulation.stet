@@ -12,6 +12,7 @@ import ./thresholds { batch_interval }
 // After the stations stop, the replicas have this long to commit what's left.
 pub const grace_period = 60s
 
+pub type Span = Duration where it >= 0s, "can't be negative"
 pub type Interval = Duration where it > 0s, "has to be more than zero"
 
 pub data Scenario {

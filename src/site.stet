@@ -1,0 +1,78 @@
+// Reads the file that describes a utility's own site.
+import cli
+import ./cluster { ReplicaId, replica_named }
+import ./links { LinkEntry, LinkState, pair_of }
+import ./simulation { Span }
+
+pub data Site { links: List<LinkEntry> = [] }
+
+pub table Problem | reason: LogLine {
+  not_utf8        | "the text isn't UTF-8"
+  unknown_kind    | "expected link"
+  link_form       | "expected link X Y DELAY [from TIME]"
+  bad_replica     | "a replica must be A, B, C or D"
+  bad_delay       | "a delay has to be down, or a length of time such as 40ms"
+  bad_time        | "expected a length of time, such as 250ms, 30s or 1h30m"
+  link_to_itself  | "a replica can't have a link to itself"
+  second_link     | "this pair already has an entry for this time"
+}
+
+pub data WrongLine { number: Int, problem: Problem }
+
+const blanks = ascii_set(" \t")
+const byte_order_mark = "\u{feff}"
+
+pub fn parse_site(contents: [u8]) -> Site {
+  var draft = Draft {}, number = 0
+  for line in (contents.strip_prefix(byte_order_mark) else contents).split('\n') {
+    number += 1
+    draft.add_line(line) catch problem { fail WrongLine { number, problem } }
+  }
+
+  draft.site
+}
+
+type Draft { site: Site = Site {}, link_times: Set<(Size, Duration)> = Set() }
+
+fn Draft.add_line(edit self, line: [u8]) {
+  (statement, _) = (line.strip_suffix("\r") else line).cut('#')
+  text = statement.utf8() else fail Problem.not_utf8
+  words = text.split_in(blanks).filter(word => not word.is_empty())
+  match words {
+    [] => {}
+    ["link", one, other, delay] => @add_link(one, other, delay, from: "0s")
+    ["link", one, other, delay, "from", from] => @add_link(one, other, delay, from)
+    ["link", ..] => fail Problem.link_form
+    else => fail Problem.unknown_kind
+  }
+}
+
+fn Draft.add_link(edit self, one: Str, other: Str, delay: Str, from: Str) {
+  entry = LinkEntry {
+    one: parse_replica(one),
+    other: parse_replica(other),
+    state: parse_link_state(delay),
+    from: parse_time(from),
+  }
+
+  if entry.one == entry.other { fail Problem.link_to_itself }
+  if not @link_times.add((pair_of(entry.one, entry.other), entry.from)) { fail Problem.second_link }
+  @site.links.push(entry)
+}
+
+fn parse_replica(word: Str) -> ReplicaId { replica_named(word) else fail Problem.bad_replica }
+
+fn parse_link_state(word: Str) -> LinkState {
+  if word == "down" { return :down }
+  :up(parse_time(word) catch _ { fail Problem.bad_delay })
+}
+
+data TimeOption { time: Span }
+
+TimeOption is cli.Cli
+
+// This uses the options' own parser, since time.parse_duration would also take 1ns, as zero.
+fn parse_time(word: Str) -> Duration {
+  option = cli.parse<TimeOption>("stallwatch", ["--time={word}"]) catch _ { fail Problem.bad_time }
+  option.time
+}
