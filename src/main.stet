@@ -68,7 +68,7 @@ data Options {
   loss: Percent = 0,  // the percentage of messages that are lost
   far: List<(ReplicaName, Span)>,  // add a delay to one replica's links
   cut: List<(ReplicaName, Span, Span)>,  // cut one replica off from the others for a time
-  site: cli.File?,  // a file of the site's own links
+  site: cli.File?,  // a file of the site's own links and orders
   seed: Int = 1,  // the same seed repeats a run
   log: Bool,  // also list the committed orders
 } where cut.all(((_, start, end)) => start < end), "--cut has to end after it starts"
@@ -112,6 +112,7 @@ fn Options.scenario(self, site: Site) -> Scenario {
     },
     length: @duration,
     order_interval: @order_interval,
+    listed_orders: site.orders,
     seed: @seed,
   }
 }

@@ -427,3 +427,10 @@ test "a file that can't be read is named" with scenarios {
     expect run_command("honest --site nowhere.txt") == CommandResult { exit_code: 2, stderr }
   })
 }
+
+test "a site's orders are numbered in time order, with ties in the file's order" with scenarios {
+  site = "order 2s harbor stop\norder 1s harbor stop\norder 1s harbor start\n"
+  listing = ["1. harbor #0 (stop pump)", "2. harbor #1 (start pump)", "3. harbor #2 (stop pump)"]
+  expect run_at_site("honest --duration 1s --log", site).stdout
+    .ends_with("Committed orders\n  {listing.join("\n  ")}\n")
+}

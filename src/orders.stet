@@ -50,11 +50,14 @@ pub type Issuer { pub readonly issued: Counts = no_orders }
 
 pub fn Issuer.new() -> Issuer { Issuer {} }
 
-// Each station starts and stops its pump in turn.
-pub fn Issuer.issue(edit self, station: Station) -> Order {
+// Unless it's given the action, each station starts and stops its pump in turn.
+pub fn Issuer.issue(edit self, station: Station, action: Action? = none) -> Order {
+  claim result.station == station and result.number == (old @issued)[Int(station)]
+  claim action is none or action == result.action
+
   number = @issued[Int(station)]
   @issued[Int(station)] += 1
-  Order { station, number, action: if number % 2 == 0 { :start } else { :stop } }
+  Order { station, number, action: action else if number % 2 == 0 { :start } else { :stop } }
 }
 
 expect Station.all.size == station_count

@@ -5,7 +5,7 @@ import ./history { History }
 import ./hosts { Fault, Host, Input }
 import ./monitor { Policy }
 import ./network { Conditions, Network }
-import ./orders { Issuer, Station }
+import ./orders { Action, Issuer, Order, Station }
 import ./signatures { issue_key }
 import ./thresholds { batch_interval }
 
@@ -15,12 +15,15 @@ pub const grace_period = 60s
 pub type Span = Duration where it >= 0s, "can't be negative"
 pub type Interval = Duration where it > 0s, "has to be more than zero"
 
+pub data ListedOrder { at: Span, station: Station, action: Action }
+
 pub data Scenario {
   policy: Policy = :measured,
   fault: Fault? = none,
   conditions: Conditions = Conditions {},
-  length: Duration = 10s,            // How long the stations issue orders.
-  order_interval: Interval = 100ms,  // The mean time between one station's orders.
+  length: Duration = 10s,                 // How long the stations issue orders.
+  order_interval: Interval = 100ms,       // The mean time between one station's orders.
+  listed_orders: List<ListedOrder> = [],  // If there are any, they're the only orders.
   seed: Int = 1,
 }
 
@@ -28,7 +31,7 @@ fn Scenario.fault_of(self, id: ReplicaId) -> Fault? {
   if @fault?.replica == id { @fault } else { none }
 }
 
-type Event = issue(Station) | input(ReplicaId, Input)
+type Event = issue(Station) | issue_listed(Station, Action) | input(ReplicaId, Input)
 
 // Events that are due together happen in the order that they were scheduled.
 type Scheduled { at: Duration, serial: Int, event: Event }
@@ -42,6 +45,7 @@ type World {
   hosts: List<Host>,
   network: Network,
   station_rng: random.Rng,  // Apart from the network's, so that every policy gets the same orders.
+  agenda: Deque<Scheduled> = Deque(),  // Listed orders, in time order. They'd slow the queue down.
   issuer: Issuer = Issuer.new(),
   queue: Heap<Scheduled> = Heap(),
   next_serial: Int = 0,
@@ -50,13 +54,11 @@ type World {
 
 pub fn run(scenario: Scenario) -> History {
   var world = World.new(scenario)
-  while world.queue.pop(is_due_before) is some(next) {
-    if next.at > scenario.length and world.is_settled() { break }
-    if next.at > scenario.length + grace_period { break }
-    match next.event {
-      :issue(station) => world.issue(station, next.at)
-      :input(id, input) => world.step(id, input, next.at)
-    }
+  stop = max(scenario.length, world.agenda.last()?.at else 0s)
+  while world.next_event() is some(next) {
+    if next.at > stop and world.is_settled() { break }
+    if next.at > stop + grace_period { break }
+    world.handle(next.event, next.at)
   }
 
   world.history
@@ -78,13 +80,45 @@ fn World.new(scenario: Scenario) -> World {
     world.schedule(batch_interval * id / replica_count, :input(id, :tick))
   }
 
-  for station in Station.all { world.schedule_order(station, 0s) }
+  if scenario.listed_orders.is_empty() {
+    for station in Station.all { world.schedule_order(station, 0s) }
+  }
+
+  for order in scenario.listed_orders.sorted_by(order => order.at) {
+    world.agenda.push_back(world.stamp(order.at, :issue_listed(order.station, order.action)))
+  }
+
   world
 }
 
-fn World.schedule(edit self, at: Duration, take event: Event) {
-  @queue.push(Scheduled { at, serial: @next_serial, event }, is_due_before)
+fn World.stamp(edit self, at: Duration, take event: Event) -> Scheduled {
+  serial = @next_serial
   @next_serial += 1
+  Scheduled { at, serial, event }
+}
+
+fn World.schedule(edit self, at: Duration, take event: Event) {
+  @queue.push(@stamp(at, event), is_due_before)
+}
+
+fn World.next_event(edit self) -> Scheduled? {
+  if @agenda.first() is some(listed) {
+    queued = @queue.peek() else panic("each replica's next tick is always queued")
+    if is_due_before(listed, queued) { return @agenda.pop_front() }
+  }
+
+  @queue.pop(is_due_before)
+}
+
+fn World.handle(edit self, event: Event, now: Duration) {
+  match event {
+    :issue(station) => {
+      @submit(@issuer.issue(station), now)
+      @schedule_order(station, now)
+    }
+    :issue_listed(station, action) => @submit(@issuer.issue(station, action), now)
+    :input(id, input) => @step(id, input, now)
+  }
 }
 
 fn World.schedule_order(edit self, station: Station, now: Duration) {
@@ -93,14 +127,11 @@ fn World.schedule_order(edit self, station: Station, now: Duration) {
 }
 
 // Each station is wired to two replicas, so at least one that's honest gets its orders.
-fn World.issue(edit self, station: Station, now: Duration) {
-  order = @issuer.issue(station)
+fn World.submit(edit self, order: Order, now: Duration) {
   @history.note_issued(order, now)
   for offset in 0..2 {
-    @step((Int(station) + offset) % replica_count, :order(order), now)
+    @step((Int(order.station) + offset) % replica_count, :order(order), now)
   }
-
-  @schedule_order(station, now)
 }
 
 fn World.step(edit self, id: ReplicaId, input: Input, now: Duration) {

@@ -1,6 +1,7 @@
 import ./blocks { Block }
 import ./cluster { per_replica }
 import ./hosts { Misconduct }
+import ./links { LinkEntry, LinkState }
 import ./network { Outage, Percent }
 
 // Every order was committed by each honest replica, once, and in its station's sequence.
@@ -128,12 +129,7 @@ test "a distant replica shelters a staller, but not from a ceiling" (seed: u32) 
 fn run_one_order(scenario: Scenario, station: Station, at: Duration, until: Duration) -> History {
   var world = World.new(Scenario { ..scenario, length: 0s })
   world.schedule(at, :issue(station))
-  while world.queue.pop(is_due_before) is some(next) and next.at <= until {
-    match next.event {
-      :issue(_) => world.issue(station, next.at)
-      :input(id, input) => world.step(id, input, next.at)
-    }
-  }
+  while world.next_event() is some(next) and next.at <= until { world.handle(next.event, next.at) }
 
   world.history
 }
@@ -246,6 +242,14 @@ type Loss = Int where 0 <= it <= 40
 type Tenths = Int where 0 <= it <= 15
 type Outages = List<(ReplicaId, Tenths, Tenths)> where it.size <= 4
 
+table Conduct.misconduct(self) -> Misconduct {
+  :stall => :stall(1h)
+  :favor => :favor(:hilltop, 1h)
+  :fork  => :fork(:hilltop)
+  :frame => :frame
+  :crash => :crash
+}
+
 test "every order is committed in one position, whatever the fault, loss, outages and ceiling" (
   seed: u32,
   conduct: Conduct,
@@ -255,21 +259,13 @@ test "every order is committed in one position, whatever the fault, loss, outage
   cuts: Outages,
   ceiling: Millis,
 ) {
-  misconduct: Misconduct = match conduct {
-    :stall => :stall(1h)
-    :favor => :favor(:hilltop, 1h)
-    :fork => :fork(:hilltop)
-    :frame => :frame
-    :crash => :crash
-  }
-
   outages = cuts.map(((id, start, length)) => {
     Outage { replica: id, from: start * 100ms, until: (start + length) * 100ms }
   })
 
   extra_delays = per_replica(id => distances[id] * 1ms)
   conditions = Conditions { extra_delays, jitter: 100, loss, outages }
-  scenario = Scenario { ..scenario_with(misconduct, seed, replica), conditions }
+  scenario = Scenario { ..scenario_with(conduct.misconduct(), seed, replica), conditions }
   expect_complete(run(scenario), faulty: replica)
   capped = Scenario { ..scenario, policy: :capped(ceiling * 1ms + 1us) }
   expect_complete(run(capped), faulty: replica)
@@ -303,13 +299,11 @@ test "a liar can't use a low ceiling to hold one station back while the others s
     seed,
   })
 
-  while world.queue.pop(is_due_before) is some(next) and next.at <= 10s {
-    match next.event {
-      :issue(station) => world.issue(station, next.at)
-      :input(id, input) => {
-        heard = if id == liar { without_hilltop(input) else continue } else { input }
-        world.step(id, heard, next.at)
-      }
+  while world.next_event() is some(next) and next.at <= 10s {
+    if next.event is :input(id, input) and id == liar {
+      if without_hilltop(input) is some(heard) { world.step(id, heard, next.at) }
+    } else {
+      world.handle(next.event, next.at)
     }
   }
 
@@ -318,4 +312,72 @@ test "a liar can't use a low ceiling to hold one station back while the others s
     expect service.delays.size >= service.issued_at.count(at => at <= 5s)
     expect service.delays.all(delay => delay < 5s)
   }
+}
+
+type Orders = List<(Tenths, Station, Action)> where 1 <= it.size <= 12
+type Readings = List<(ReplicaId, ReplicaId, Tenths, Millis?)> where it.size <= 8
+
+// Every link is up again from 2s.
+fn links_from(readings: Readings) -> List<LinkEntry> {
+  var links = List<LinkEntry>()
+  for (one, other, from, delay) in readings {
+    state: LinkState = if delay is some(length) { :up(length * 1ms) } else { :down }
+    links.push(LinkEntry { one, other, state, from: from * 100ms })
+    if state is :down {
+      links.push(LinkEntry { one, other, state: :up(40ms), from: 2s })
+    }
+  }
+
+  links
+}
+
+test "a site's orders are the only ones, and each is committed once, as it was issued" (
+  seed: u32,
+  conduct: Conduct,
+  replica: ReplicaId,
+  orders: Orders,
+  readings: Readings,
+  ceiling: Millis?,
+) {
+  history = run(Scenario {
+    policy: if ceiling is some(most) { :capped(most * 1ms + 1us) } else { :measured },
+    fault: Fault { replica, misconduct: conduct.misconduct(), from: 500ms },
+    conditions: Conditions { links: links_from(readings) },
+    length: 1s,
+    listed_orders: orders.map(((at, station, action)) => {
+      ListedOrder { at: at * 100ms, station, action }
+    }),
+    seed,
+  })
+
+  expect_complete(history, faulty: replica)
+  for station in Station.all {
+    var times = List<Duration>(), actions = List<Action>()
+    for tenth in 0..=15 {
+      for (at, issuer, action) in orders {
+        if at != tenth or issuer != station { continue }
+        times.push(at * 100ms)
+        actions.push(action)
+      }
+    }
+
+    committed = history.orders.filter(order => order.station == station)
+    expect committed.map(order => order.action) == actions
+    expect history.service[Int(station)].issued_at == times
+  }
+}
+
+test "the stations stop at the duration or the last order, whichever is later" {
+  (length, at) = each((70s, 1s), (1s, 70s))
+  outages = List.filled_by(2, id => Outage { replica: id, from: 0s, until: 129s })
+  listed_orders: List<ListedOrder> = [ListedOrder { at, station: :harbor, action: :stop }]
+  expect_complete(run(Scenario { conditions: Conditions { outages }, length, listed_orders }))
+}
+
+test "an order makes the batch that's due at the same moment, whatever came just before it" {
+  listed_orders: List<ListedOrder> =
+    [each(1s, 1995ms, 2s), 2s].map(at => { ListedOrder { at, station: :intake, action: :start } })
+
+  history = run(Scenario { conditions: Conditions { jitter: 0 }, length: 0s, listed_orders })
+  expect history.service[0].delays[1] == 15ms
 }

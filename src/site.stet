@@ -2,14 +2,18 @@
 import cli
 import ./cluster { ReplicaId, replica_named }
 import ./links { LinkEntry, LinkState, pair_of }
-import ./simulation { Span }
+import ./orders { Action, Station }
+import ./simulation { ListedOrder, Span }
 
-pub data Site { links: List<LinkEntry> = [] }
+pub data Site { links: List<LinkEntry> = [], orders: List<ListedOrder> = [] }
 
 pub table Problem | reason: LogLine {
   not_utf8        | "the text isn't UTF-8"
-  unknown_kind    | "expected link"
+  unknown_kind    | "expected link or order"
   link_form       | "expected link X Y DELAY [from TIME]"
+  order_form      | "expected order TIME STATION start|stop"
+  bad_station     | "a station has to be one of intake, reservoir, hilltop, harbor"
+  bad_action      | "an action has to be start or stop"
   bad_replica     | "a replica must be A, B, C or D"
   bad_delay       | "a delay has to be down, or a length of time such as 40ms"
   bad_time        | "expected a length of time, such as 250ms, 30s or 1h30m"
@@ -43,6 +47,8 @@ fn Draft.add_line(edit self, line: [u8]) {
     ["link", one, other, delay] => @add_link(one, other, delay, from: "0s")
     ["link", one, other, delay, "from", from] => @add_link(one, other, delay, from)
     ["link", ..] => fail Problem.link_form
+    ["order", at, station, action] => @add_order(at, station, action)
+    ["order", ..] => fail Problem.order_form
     else => fail Problem.unknown_kind
   }
 }
@@ -60,6 +66,16 @@ fn Draft.add_link(edit self, one: Str, other: Str, delay: Str, from: Str) {
   @site.links.push(entry)
 }
 
+fn Draft.add_order(edit self, at: Str, station: Str, action: Str) {
+  @site.orders.push(ListedOrder {
+    at: parse_time(at),
+    station: parse_station(station),
+    action: Action.from_name(action) else fail Problem.bad_action,
+  })
+}
+
+fn parse_station(word: Str) -> Station { Station.from_name(word) else fail Problem.bad_station }
+
 fn parse_replica(word: Str) -> ReplicaId { replica_named(word) else fail Problem.bad_replica }
 
 fn parse_link_state(word: Str) -> LinkState {
@@ -72,7 +88,7 @@ data TimeOption { time: Span }
 TimeOption is cli.Cli
 
 // This uses the options' own parser, since time.parse_duration would also take 1ns, as zero.
-fn parse_time(word: Str) -> Duration {
+fn parse_time(word: Str) -> Span {
   option = cli.parse<TimeOption>("stallwatch", ["--time={word}"]) catch _ { fail Problem.bad_time }
   option.time
 }

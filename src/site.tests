@@ -11,6 +11,12 @@ test "blanks, comments and line endings are ignored" {
   ]
 }
 
+test "orders may repeat, and stay in the file's order" {
+  late = ListedOrder { at: 2s, station: :harbor, action: :stop }
+  expect parse_site("order 2s harbor stop\norder 0 intake start\norder 2s harbor stop").orders
+    == [late, ListedOrder { at: 0s, station: :intake, action: :start }, late]
+}
+
 test "an empty file is a site like any other" { expect parse_site("") == Site {} }
 
 test "only a comment may be in another encoding" {
@@ -50,4 +56,9 @@ test problem_with {
   "link A C 40ms"             => :second_link
   "link C A 1ms from 0s"      => :second_link
   "link c a down from 1000ms" => :second_link
+  "order 1s harbor"           => :order_form
+  "order 1s harbor stop pump" => :order_form
+  "order harbor 1s stop"      => :bad_time
+  "order 1s Harbor stop"      => :bad_station
+  "order 1s harbor pause"     => :bad_action
 }
