@@ -15,8 +15,13 @@ pub data Replacement {
   committed_before: Size,
 }
 
-// How long one station's orders took, until an honest replica first committed each.
-pub data Service { issued_at: List<Duration> = [], delays: List<Duration> = [] }
+// One station's orders by number, and how long each took until an honest replica first committed
+// it.
+pub data Service {
+  issued: List<Order> = [],
+  issued_at: List<Duration> = [],
+  delays: List<Duration> = [],
+}
 
 pub type History {
   pub readonly orders: List<Order> = [],
@@ -33,7 +38,9 @@ pub fn History.new() -> History { History {} }
 pub fn History.issued_count(self) -> Int { @service.sum(service => service.issued_at.size) }
 
 pub fn History.note_issued(edit self, order: Order, now: Duration) {
-  @service[Int(order.station)].issued_at.push(now)
+  edit service = @service[Int(order.station)]
+  service.issued.push(order)
+  service.issued_at.push(now)
 }
 
 // Call this after each step that an honest replica takes.

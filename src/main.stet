@@ -4,6 +4,7 @@
 import cli
 import io
 import ./cluster { ReplicaId, replica_count, replica_name, replica_named }
+import ./deadlines { is_any_late }
 import ./history { Disagreement }
 import ./hosts { Fault, Host, Misconduct }
 import ./monitor { Monitor }
@@ -68,7 +69,7 @@ data Options {
   loss: Percent = 0,  // the percentage of messages that are lost
   far: List<(ReplicaName, Span)>,  // add a delay to one replica's links
   cut: List<(ReplicaName, Span, Span)>,  // cut one replica off from the others for a time
-  site: cli.File?,  // a file of the site's own links and orders
+  site: cli.File?,  // a file of the site's own links, orders and deadlines
   seed: Int = 1,  // the same seed repeats a run
   log: Bool,  // also list the committed orders
 } where cut.all(((_, start, end)) => start < end), "--cut has to end after it starts"
@@ -117,12 +118,15 @@ fn Options.scenario(self, site: Site) -> Scenario {
   }
 }
 
-fn compare(options: Options, site: Site) -> Text {
+type Comparison { output: Text, has_late_order: Bool }  // Late with measured limits, that is.
+
+fn compare(options: Options, site: Site) -> Comparison {
   scenario = options.scenario(site)
   measured = simulation.run(scenario)
   timed = simulation.run(Scenario { ..scenario, policy: :fixed(options.timeout) })
-  description = report.describe(scenario, measured, timed, options.timeout)
-  if options.log { "{description}\n{report.ledger_listing(measured)}" } else { description }
+  var output = report.describe(scenario, measured, timed, options.timeout, site.deadlines)
+  if options.log { output.add("\n{report.ledger_listing(measured)}") }
+  Comparison { output, has_late_order: is_any_late(measured, site.deadlines) }
 }
 
 fn main() -> u8 {
@@ -139,14 +143,14 @@ fn main() -> u8 {
     }
   }
 
-  output = compare(options, site) catch Disagreement { replica, position } {
+  comparison = compare(options, site) catch Disagreement { replica, position } {
     name = replica_name(replica)
     return io.report(1, "stallwatch: {name} committed a different order at position {position + 1}")
   }
 
-  io.with_stdout(add => add(output)) catch e {
+  io.with_stdout(add => add(comparison.output)) catch e {
     return io.report(3, "stallwatch: the output is incomplete: {e}")
   }
 
-  0
+  if comparison.has_late_order { 4 } else { 0 }
 }

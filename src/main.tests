@@ -434,3 +434,16 @@ test "a site's orders are numbered in time order, with ties in the file's order"
   expect run_at_site("honest --duration 1s --log", site).stdout
     .ends_with("Committed orders\n  {listing.join("\n  ")}\n")
 }
+
+test "a deadline only adds its own lines, and may change the exit code" with scenarios {
+  kind = each(Kind.all)
+  (deadline, exit_code): (Str, u8) = each(("1us", 4), ("1h", 0))
+  arguments = "{kind.name} --loss 5 --ceiling 30ms --log"
+  result = run_at_site("{arguments} --from 200ms --duration 1s", "deadline harbor {deadline}")
+  expect result.exit_code == exit_code and result.stdout.count("Late at harbor") == 2
+  others = result.stdout.lines().filter(line => {
+    not line.starts_with("  Late at ") and not line.contains(", issued at ")
+  })
+
+  expect others == output_of(arguments).lines()
+}

@@ -1,6 +1,7 @@
 // Puts a run into words and tables.
 import unicode
 import ./cluster { ReplicaId, View, leader_of, replica_count, replica_name }
+import ./deadlines { Deadlines, late_orders, worst_first }
 import ./history { History, Replacement, Service }
 import ./hosts { Fault }
 import ./monitor { Measurements }
@@ -9,8 +10,16 @@ import ./replica { Charge }
 import ./simulation { Scenario, grace_period }
 import ./thresholds { measured_limit, unknown }
 
+const most_late_orders_shown = 5
+
 // Describes a run, and compares it with one in which the replicas had only a fixed timeout.
-pub fn describe(scenario: Scenario, measured: History, timed: History, timeout: Duration) -> Text {
+pub fn describe(
+  scenario: Scenario,
+  measured: History,
+  timed: History,
+  timeout: Duration,
+  deadlines: Deadlines,
+) -> Text {
   var sections: List<Text> = [fault_line(scenario.fault)]
   charges = measured.charges.group_by(((_, charge)) => charge.view)
   for replacement in measured.replacements {
@@ -21,8 +30,8 @@ pub fn describe(scenario: Scenario, measured: History, timed: History, timeout: 
   sections.push(closing_section(measured))
   var title = "With measured limits"
   if scenario.policy.ceiling() is some(ceiling) { title.add(" and a ceiling of {ceiling}") }
-  sections.push(service_section(title, measured))
-  sections.push(service_section("With only a timeout of {timeout}", timed))
+  sections.push(service_section(title, measured, deadlines))
+  sections.push(service_section("With only a timeout of {timeout}", timed, deadlines))
   sections.join("\n")
 }
 
@@ -136,7 +145,7 @@ fn limit_line(measurements: Measurements) -> Text {
   }
 }
 
-fn service_section(title: Str, history: History) -> Text {
+fn service_section(title: Str, history: History, deadlines: Deadlines) -> Text {
   var rows: List<List<Text>> = [["station", "issued", "committed", "mean delay", "worst delay"]]
   for station in Station.all {
     rows.push(service_row(station, history.service[Int(station)]))
@@ -151,7 +160,29 @@ fn service_section(title: Str, history: History) -> Text {
     section.add("  {orders} still uncommitted {grace_period} after the stations stopped.\n")
   }
 
+  for station in Station.all {
+    deadline = deadlines[Int(station)] else continue
+    section.add(lateness_lines(station, history.service[Int(station)], deadline))
+  }
+
   section
+}
+
+fn lateness_lines(station: Station, service: Service, deadline: Duration) -> Text {
+  late = worst_first(service, late_orders(service, deadline))
+  share = "{late.size} of {service.issued_at.size}"
+  var lines = "  Late at {station.name}, with a deadline of {deadline}: {share}.\n"
+  for number in late.first_items(most_late_orders_shown) {
+    fate = match service.delays.get(number) {
+      some(delay) => "took {milliseconds(delay)}"
+      none => "was never committed"
+    }
+
+    at = moment(service.issued_at[number])
+    lines.add("    {service.issued[number]}, issued at {at}, {fate}.\n")
+  }
+
+  lines
 }
 
 fn service_row(station: Station, service: Service) -> List<Text> {

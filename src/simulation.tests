@@ -1,5 +1,6 @@
 import ./blocks { Block }
 import ./cluster { per_replica }
+import ./deadlines { late_orders }
 import ./hosts { Misconduct }
 import ./links { LinkEntry, LinkState }
 import ./network { Outage, Percent }
@@ -125,11 +126,18 @@ test "a distant replica shelters a staller, but not from a ceiling" (seed: u32) 
   expect_complete(capped, faulty: 0)
 }
 
+fn World.run_until(edit self, until: Duration) {
+  while @next_event() is some(next) {
+    if next.at > until { return @queue.push(next, is_due_before) }
+    @handle(next.event, next.at)
+  }
+}
+
 // Runs a cluster in which just one order is issued, and goes on after it's committed.
 fn run_one_order(scenario: Scenario, station: Station, at: Duration, until: Duration) -> History {
   var world = World.new(Scenario { ..scenario, length: 0s })
   world.schedule(at, :issue(station))
-  while world.next_event() is some(next) and next.at <= until { world.handle(next.event, next.at) }
+  world.run_until(until)
 
   world.history
 }
@@ -331,6 +339,24 @@ fn links_from(readings: Readings) -> List<LinkEntry> {
   links
 }
 
+fn site_scenario(
+  conduct: Conduct,
+  replica: ReplicaId,
+  orders: Orders,
+  readings: Readings,
+  seed: Int,
+) -> Scenario {
+  Scenario {
+    fault: Fault { replica, misconduct: conduct.misconduct(), from: 500ms },
+    conditions: Conditions { links: links_from(readings) },
+    length: 1s,
+    listed_orders: orders.map(((at, station, action)) => {
+      ListedOrder { at: at * 100ms, station, action }
+    }),
+    seed,
+  }
+}
+
 test "a site's orders are the only ones, and each is committed once, as it was issued" (
   seed: u32,
   conduct: Conduct,
@@ -339,17 +365,8 @@ test "a site's orders are the only ones, and each is committed once, as it was i
   readings: Readings,
   ceiling: Millis?,
 ) {
-  history = run(Scenario {
-    policy: if ceiling is some(most) { :capped(most * 1ms + 1us) } else { :measured },
-    fault: Fault { replica, misconduct: conduct.misconduct(), from: 500ms },
-    conditions: Conditions { links: links_from(readings) },
-    length: 1s,
-    listed_orders: orders.map(((at, station, action)) => {
-      ListedOrder { at: at * 100ms, station, action }
-    }),
-    seed,
-  })
-
+  policy: Policy = if ceiling is some(most) { :capped(most * 1ms + 1us) } else { :measured }
+  history = run(Scenario { ..site_scenario(conduct, replica, orders, readings, seed), policy })
   expect_complete(history, faulty: replica)
   for station in Station.all {
     var times = List<Duration>(), actions = List<Action>()
@@ -380,4 +397,37 @@ test "an order makes the batch that's due at the same moment, whatever came just
 
   history = run(Scenario { conditions: Conditions { jitter: 0 }, length: 0s, listed_orders })
   expect history.service[0].delays[1] == 15ms
+}
+
+// This looks in the ledgers for itself, at the moment that each order's deadline passes.
+test "an order is on time just if an honest replica's ledger has it by its deadline" (
+  seed: u32,
+  conduct: Conduct,
+  replica: ReplicaId,
+  orders: Orders,
+  readings: Readings,
+  allowed: Millis,
+) {
+  deadline = (allowed + 1) * 1ms
+  var world = World.new(site_scenario(conduct, replica, orders, readings, seed))
+  var late = List<(Station, Int)>(), counts = [0; 4]
+  for (tenth, station, _) in orders.sorted_by(order => order.0) {
+    world.run_until(tenth * 100ms + deadline)
+    number = counts[Int(station)]
+    counts[Int(station)] += 1
+    is_committed = world.hosts.any(host => {
+      ledger = host.replica.ledger.orders
+      host.fault is none
+        and ledger.any(order => order.station == station and order.number == number)
+    })
+
+    if not is_committed { late.push((station, number)) }
+  }
+
+  world.run_until(2s)
+  for station in Station.all {
+    expect late_orders(world.history.service[Int(station)], deadline)
+        .map(number => (station, Int(number)))
+      == late.filter(order => order.0 == station)
+  }
 }

@@ -1,24 +1,32 @@
 // Reads the file that describes a utility's own site.
 import cli
 import ./cluster { ReplicaId, replica_named }
+import ./deadlines { Deadlines, no_deadlines }
 import ./links { LinkEntry, LinkState, pair_of }
 import ./orders { Action, Station }
 import ./simulation { ListedOrder, Span }
 
-pub data Site { links: List<LinkEntry> = [], orders: List<ListedOrder> = [] }
+pub data Site {
+  links: List<LinkEntry> = [],
+  orders: List<ListedOrder> = [],
+  deadlines: Deadlines = no_deadlines,
+}
 
 pub table Problem | reason: LogLine {
   not_utf8        | "the text isn't UTF-8"
-  unknown_kind    | "expected link or order"
+  unknown_kind    | "expected link, order or deadline"
   link_form       | "expected link X Y DELAY [from TIME]"
   order_form      | "expected order TIME STATION start|stop"
+  deadline_form   | "expected deadline STATION TIME"
+  bad_replica     | "a replica must be A, B, C or D"
   bad_station     | "a station has to be one of intake, reservoir, hilltop, harbor"
   bad_action      | "an action has to be start or stop"
-  bad_replica     | "a replica must be A, B, C or D"
   bad_delay       | "a delay has to be down, or a length of time such as 40ms"
   bad_time        | "expected a length of time, such as 250ms, 30s or 1h30m"
   link_to_itself  | "a replica can't have a link to itself"
   second_link     | "this pair already has an entry for this time"
+  second_deadline | "this station already has a deadline"
+  zero_deadline   | "a deadline has to be more than zero"
 }
 
 pub data WrongLine { number: Int, problem: Problem }
@@ -49,6 +57,8 @@ fn Draft.add_line(edit self, line: [u8]) {
     ["link", ..] => fail Problem.link_form
     ["order", at, station, action] => @add_order(at, station, action)
     ["order", ..] => fail Problem.order_form
+    ["deadline", station, time] => @add_deadline(parse_station(station), parse_time(time))
+    ["deadline", ..] => fail Problem.deadline_form
     else => fail Problem.unknown_kind
   }
 }
@@ -72,6 +82,12 @@ fn Draft.add_order(edit self, at: Str, station: Str, action: Str) {
     station: parse_station(station),
     action: Action.from_name(action) else fail Problem.bad_action,
   })
+}
+
+fn Draft.add_deadline(edit self, station: Station, deadline: Duration) {
+  if deadline == 0s { fail Problem.zero_deadline }
+  if @site.deadlines[Int(station)] is not none { fail Problem.second_deadline }
+  @site.deadlines[Int(station)] = deadline
 }
 
 fn parse_station(word: Str) -> Station { Station.from_name(word) else fail Problem.bad_station }

@@ -30,7 +30,9 @@ test "only a comment may be in another encoding" {
 
 // The lines before it are right, and the one after it is wrong too.
 fn problem_with(line: Str) -> Problem? {
-  _ = parse_site("link A C 40ms\r\n\n# Readings\nlink A C 9ms from 1s\n{line}\nwrong") catch wrong {
+  _ = parse_site(
+    "link A C 40ms\r\n\ndeadline intake 1s\nlink A C 9ms from 1s\n{line}\nwrong"
+  ) catch wrong {
     return if wrong.number == 5 { wrong.problem } else { none }
   }
 
@@ -61,4 +63,10 @@ test problem_with {
   "order harbor 1s stop"      => :bad_time
   "order 1s Harbor stop"      => :bad_station
   "order 1s harbor pause"     => :bad_action
+  "deadline harbor"           => :deadline_form
+  "deadline harbor 1 s"       => :deadline_form
+  "deadline pier 1s"          => :bad_station
+  "deadline harbor -1s"       => :bad_time
+  "deadline harbor 0ms"       => :zero_deadline
+  "deadline intake 1s"        => :second_deadline
 }
