@@ -447,3 +447,371 @@ test "a deadline only adds its own lines, and may change the exit code" with sce
 
   expect others == output_of(arguments).lines()
 }
+
+test "two control rooms meet their deadlines with measured limits, but not with a timeout"
+    with scenarios {
+  site = """
+    # Two control rooms, 40ms apart.
+    link A C 40ms
+    link A D 40ms
+    link B C 40ms
+    link B D 40ms
+
+    order 1.001s intake start
+    order 3.001s hilltop stop  # the tank is full
+    order 6.001s hilltop start
+
+    deadline hilltop 600ms
+    deadline intake 250ms
+
+    """
+
+  stdout = """
+    From 2.000s, A holds back its proposals and pongs for 900ms while it leads.
+
+    At 3.348s, B replaces A, with 1 order committed.
+      B voted at 3.303s: the turnaround was 204.0ms, and the limit 180.0ms.
+      C voted at 3.342s: the turnaround was 261.5ms, and the limit 180.0ms.
+      D voted at 3.342s: the turnaround was 261.5ms, and the limit 180.0ms.
+
+      The reports that B held when it voted:
+        from   ping A  ping B  ping C  ping D         fair  longest wait  for
+        A           -  10.0ms  80.0ms  80.0ms  3600000.0ms         0.0ms
+        B     912.5ms       -  80.0ms  80.0ms      180.0ms       261.5ms  hilltop #0 (stop pump)
+        C     985.0ms  80.0ms       -  10.0ms      180.0ms       204.0ms  hilltop #0 (stop pump)
+        D     982.5ms  80.0ms  10.0ms       -      180.0ms       206.5ms  hilltop #0 (stop pump)
+      The limit is the second-highest fair turnaround: 180.0ms.
+      The turnaround is the second-lowest wait: 204.0ms.
+
+    B leads to the end.
+
+    With measured limits: 1 replacement
+        station    issued  committed  mean delay  worst delay
+        intake          1          1      94.0ms       94.0ms
+        reservoir       0          0           -            -
+        hilltop         2          2     301.5ms      476.5ms
+        harbor          0          0           -            -
+      Late at intake, with a deadline of 250ms: 0 of 1.
+      Late at hilltop, with a deadline of 600ms: 0 of 2.
+
+    With only a timeout of 1s: 0 replacements
+        station    issued  committed  mean delay  worst delay
+        intake          1          1      94.0ms       94.0ms
+        reservoir       0          0           -            -
+        hilltop         2          2    1034.0ms     1034.0ms
+        harbor          0          0           -            -
+      Late at intake, with a deadline of 250ms: 0 of 1.
+      Late at hilltop, with a deadline of 600ms: 2 of 2.
+        hilltop #0 (stop pump), issued at 3.001s, took 1034.0ms.
+        hilltop #1 (start pump), issued at 6.001s, took 1034.0ms.
+
+    Committed orders
+      1. intake #0 (start pump)
+      (B replaces A)
+      2. hilltop #0 (stop pump)
+      3. hilltop #1 (start pump)
+
+    """
+
+  expect run_at_site("stall --jitter 0 --log", site) == CommandResult { exit_code: 0, stdout }
+}
+
+test "a deadline alone keeps the random orders, and the five slowest are shown" with scenarios {
+  site = "deadline hilltop 100ms\n"
+  stdout = """
+    From 2.000s, A holds back hilltop's orders for 900ms while it leads.
+
+    At 2.119s, B replaces A, with 81 orders committed.
+      D voted at 2.112s: the turnaround was 97.3ms, and the limit 48.6ms.
+      C voted at 2.114s: the turnaround was 97.3ms, and the limit 48.6ms.
+      B voted at 2.115s: the turnaround was 97.3ms, and the limit 48.6ms.
+
+      The reports that D held when it voted:
+        from  ping A  ping B  ping C  ping D    fair  longest wait  for
+        A          -  13.8ms  14.3ms  14.3ms  48.6ms         9.6ms  intake #20 (start pump)
+        B     13.5ms       -  13.6ms  13.0ms  47.1ms        97.3ms  hilltop #18 (start pump)
+        C     13.6ms  14.3ms       -  14.3ms  48.6ms       105.0ms  hilltop #18 (start pump)
+        D     14.4ms  13.5ms  13.5ms       -  47.1ms       107.5ms  hilltop #18 (start pump)
+      The limit is the second-highest fair turnaround: 48.6ms.
+      The turnaround is the second-lowest wait: 97.3ms.
+
+    B leads to the end.
+
+    With measured limits: 1 replacement
+        station    issued  committed  mean delay  worst delay
+        intake        111        111      22.9ms       29.2ms
+        reservoir     102        102      24.3ms       35.6ms
+        hilltop        99         99      31.4ms      150.8ms
+        harbor        102        102      28.1ms       34.8ms
+      Late at hilltop, with a deadline of 100ms: 2 of 99.
+        hilltop #18 (start pump), issued at 2.000s, took 150.8ms.
+        hilltop #19 (stop pump), issued at 2.040s, took 111.2ms.
+
+    With only a timeout of 1s: 0 replacements
+        station    issued  committed  mean delay  worst delay
+        intake        111        111      23.1ms       29.0ms
+        reservoir     102        102      29.2ms       35.6ms
+        hilltop        99         99     765.7ms      934.4ms
+        harbor        102        102      22.8ms       28.1ms
+      Late at hilltop, with a deadline of 100ms: 81 of 99.
+        hilltop #55 (stop pump), issued at 5.354s, took 934.4ms.
+        hilltop #83 (stop pump), issued at 7.984s, took 934.3ms.
+        hilltop #66 (start pump), issued at 6.484s, took 934.3ms.
+        hilltop #35 (stop pump), issued at 3.485s, took 934.2ms.
+        hilltop #48 (start pump), issued at 4.745s, took 934.1ms.
+
+    """
+
+  expect run_at_site("favor", site) == CommandResult { exit_code: 4, stdout }
+}
+
+test "a delay that equals the deadline is on time, and a station with no orders has a line"
+    with scenarios {
+  site = [
+    "order 4.001s harbor stop",
+    "order\t2.001s\thilltop\tstop",
+    "order 2.001s harbor start",
+    "order 2.001s hilltop stop",
+    "deadline harbor 24ms",
+    "deadline hilltop 23ms",
+    "deadline reservoir 1s",
+  ].join("\r\n")
+
+  stdout = """
+    All four replicas are honest.
+
+    A leads to the end.
+
+      The reports that D held at the end:
+        from  ping A  ping B  ping C  ping D    fair  longest wait  for
+        A          -  10.0ms  10.0ms  10.0ms  40.0ms         0.0ms
+        B     10.0ms       -  10.0ms  10.0ms  40.0ms         0.0ms
+        C     10.0ms  10.0ms       -  10.0ms  40.0ms         0.0ms
+        D     10.0ms  10.0ms  10.0ms       -  40.0ms         6.5ms  harbor #1 (stop pump)
+      The limit is the second-highest fair turnaround: 40.0ms.
+      The turnaround is the second-lowest wait: 0.0ms.
+
+    With measured limits: 0 replacements
+        station    issued  committed  mean delay  worst delay
+        intake          0          0           -            -
+        reservoir       0          0           -            -
+        hilltop         2          2      24.0ms       24.0ms
+        harbor          2          2      24.0ms       24.0ms
+      Late at reservoir, with a deadline of 1s: 0 of 0.
+      Late at hilltop, with a deadline of 23ms: 2 of 2.
+        hilltop #0 (stop pump), issued at 2.001s, took 24.0ms.
+        hilltop #1 (stop pump), issued at 2.001s, took 24.0ms.
+      Late at harbor, with a deadline of 24ms: 0 of 2.
+
+    With only a timeout of 1s: 0 replacements
+        station    issued  committed  mean delay  worst delay
+        intake          0          0           -            -
+        reservoir       0          0           -            -
+        hilltop         2          2      24.0ms       24.0ms
+        harbor          2          2      24.0ms       24.0ms
+      Late at reservoir, with a deadline of 1s: 0 of 0.
+      Late at hilltop, with a deadline of 23ms: 2 of 2.
+        hilltop #0 (stop pump), issued at 2.001s, took 24.0ms.
+        hilltop #1 (stop pump), issued at 2.001s, took 24.0ms.
+      Late at harbor, with a deadline of 24ms: 0 of 2.
+
+    Committed orders
+      1. hilltop #0 (stop pump)
+      2. hilltop #1 (stop pump)
+      3. harbor #0 (start pump)
+      4. harbor #1 (stop pump)
+
+    """
+
+  expect run_at_site("honest --jitter 0 --duration 1s --log", site)
+    == CommandResult { exit_code: 4, stdout }
+}
+
+test "a link changes over time, and --far applies on top" with scenarios {
+  site = """
+    link c a 20ms from 5s
+    link A C down from 2s
+    link A B 8ms
+    link B A 12ms from 4s
+    order 1.001s hilltop start
+    order 3.001s hilltop stop
+    order 6.001s hilltop start
+    deadline hilltop 30ms
+
+    """
+
+  stdout = """
+    All four replicas are honest.
+
+    A leads to the end.
+
+      The reports that A held at the end:
+        from  ping A  ping B  ping C  ping D    fair  longest wait  for
+        A          -  24.0ms  40.0ms  30.0ms  80.0ms         0.0ms
+        B     24.0ms       -  10.0ms  30.0ms  68.0ms         0.0ms
+        C     40.0ms  10.0ms       -  30.0ms  80.0ms         0.0ms
+        D     30.0ms  30.0ms  30.0ms       -  80.0ms         0.0ms
+      The limit is the second-highest fair turnaround: 80.0ms.
+      The turnaround is the second-lowest wait: 0.0ms.
+
+    With measured limits: 0 replacements
+        station    issued  committed  mean delay  worst delay
+        intake          0          0           -            -
+        reservoir       0          0           -            -
+        hilltop         3          3      46.7ms       57.0ms
+        harbor          0          0           -            -
+      Late at hilltop, with a deadline of 30ms: 2 of 3.
+        hilltop #1 (stop pump), issued at 3.001s, took 57.0ms.
+        hilltop #2 (start pump), issued at 6.001s, took 56.0ms.
+
+    With only a timeout of 1s: 0 replacements
+        station    issued  committed  mean delay  worst delay
+        intake          0          0           -            -
+        reservoir       0          0           -            -
+        hilltop         3          3      46.7ms       57.0ms
+        harbor          0          0           -            -
+      Late at hilltop, with a deadline of 30ms: 2 of 3.
+        hilltop #1 (stop pump), issued at 3.001s, took 57.0ms.
+        hilltop #2 (start pump), issued at 6.001s, took 56.0ms.
+
+    """
+
+  expect run_at_site("honest --jitter 0 --far D 10ms --duration 8s", site)
+    == CommandResult { exit_code: 4, stdout }
+}
+
+test "a link that's down shelters a crashed leader, and uncommitted orders are shown first"
+    with scenarios {
+  site = """
+    link B C down from 1.5s
+    order 1.001s hilltop start
+    order 3.001s hilltop stop
+    order 4.001s hilltop start
+    deadline hilltop 10ms
+
+    """
+
+  stdout = """
+    From 2.000s, A does nothing.
+
+    A leads to the end.
+      It takes three votes to remove a leader.
+      D voted at 3.110s: the turnaround was 96.5ms, and the limit 40.0ms.
+
+      The reports that D held at the end:
+        from  ping A  ping B  ping C  ping D    fair  longest wait  for
+        A          -  10.0ms  10.0ms  10.0ms  40.0ms         0.0ms
+        B     10.0ms       -  10.0ms  10.0ms  40.0ms     66896.5ms  hilltop #1 (stop pump)
+        C     10.0ms  10.0ms       -  10.0ms  40.0ms     66904.0ms  hilltop #1 (stop pump)
+        D     10.0ms  10.0ms  10.0ms       -  40.0ms     66906.5ms  hilltop #1 (stop pump)
+      The limit is the second-highest fair turnaround: 40.0ms.
+      The turnaround is the second-lowest wait: 66896.5ms.
+
+    With measured limits: 0 replacements
+        station    issued  committed  mean delay  worst delay
+        intake          0          0           -            -
+        reservoir       0          0           -            -
+        hilltop         3          1      24.0ms       24.0ms
+        harbor          0          0           -            -
+      2 orders were still uncommitted 60s after the stations stopped.
+      Late at hilltop, with a deadline of 10ms: 3 of 3.
+        hilltop #1 (stop pump), issued at 3.001s, was never committed.
+        hilltop #2 (start pump), issued at 4.001s, was never committed.
+        hilltop #0 (start pump), issued at 1.001s, took 24.0ms.
+
+    With only a timeout of 1s: 0 replacements
+        station    issued  committed  mean delay  worst delay
+        intake          0          0           -            -
+        reservoir       0          0           -            -
+        hilltop         3          1      24.0ms       24.0ms
+        harbor          0          0           -            -
+      2 orders were still uncommitted 60s after the stations stopped.
+      Late at hilltop, with a deadline of 10ms: 3 of 3.
+        hilltop #1 (stop pump), issued at 3.001s, was never committed.
+        hilltop #2 (start pump), issued at 4.001s, was never committed.
+        hilltop #0 (start pump), issued at 1.001s, took 24.0ms.
+
+    """
+
+  expect run_at_site("crash --jitter 0", site) == CommandResult { exit_code: 4, stdout }
+}
+
+test "committing other orders doesn't bring the ceiling back" with scenarios {
+  arguments = "favor --delay 1s --jitter 0 --ceiling 100ms --duration 3s --order-interval 1s"
+  expect full_output_of(arguments) == """
+    From 2.000s, A holds back hilltop's orders for 900ms while it leads.
+
+    At 3.805s, B replaces A, with 2 orders committed.
+      C voted at 1.805s: the turnaround was 170.2ms, and the limit 100.0ms.
+      B voted at 2.805s: the turnaround was 170.2ms, and the limit 100.0ms.
+      D voted at 2.805s: the turnaround was 170.2ms, and the limit 100.0ms.
+
+      The reports that C held when it voted:
+        from   ping A   ping B   ping C   ping D     fair  longest wait  for
+        A           -  unknown  unknown  unknown  unknown         6.6ms  intake #0 (start pump)
+        B     unknown        -  unknown  unknown  unknown       259.1ms  intake #0 (start pump)
+        C     unknown  unknown        -  unknown  unknown       170.2ms  reservoir #0 (start pump)
+        D     unknown  unknown  unknown        -  unknown       547.3ms  harbor #0 (start pump)
+      The limit is the ceiling: 100.0ms. The second-highest fair turnaround is unknown.
+      The turnaround is the second-lowest wait: 170.2ms.
+
+    At 7.005s, C replaces B, with 4 orders committed.
+      C voted at 6.000s: the turnaround was 102.5ms, and the limit 100.0ms.
+      B voted at 6.005s: the turnaround was 102.5ms, and the limit 100.0ms.
+      A voted too, but it's the faulty one.
+
+      The reports that C held when it voted:
+        from    ping A    ping B    ping C    ping D      fair  longest wait  for
+        A            -  2000.0ms  2000.0ms  2000.0ms  4020.0ms       195.0ms  intake #1 (stop pump)
+        B     2000.0ms         -  2000.0ms  2000.0ms  4020.0ms         7.5ms  reservoir #0 (start pump)
+        C     2000.0ms  2000.0ms         -  2000.0ms  4020.0ms      1007.5ms  reservoir #0 (start pump)
+        D     2000.0ms  2000.0ms  2000.0ms         -  4020.0ms       102.5ms  harbor #1 (stop pump)
+      The limit is the ceiling: 100.0ms. The second-highest fair turnaround is 4020.0ms.
+      The turnaround is the second-lowest wait: 102.5ms.
+
+    At 10.203s, D replaces C, with 4 orders committed.
+      B voted at 9.200s: the turnaround was 102.5ms, and the limit 100.0ms.
+      C voted at 9.203s: the turnaround was 102.5ms, and the limit 100.0ms.
+      A voted too, but it's the faulty one.
+
+      The reports that B held when it voted:
+        from    ping A    ping B    ping C    ping D      fair  longest wait  for
+        A            -  2000.0ms  2000.0ms  2000.0ms  4020.0ms       195.0ms  intake #1 (stop pump)
+        B     2000.0ms         -  2000.0ms  2000.0ms  4020.0ms      1000.0ms  reservoir #0 (start pump)
+        C     2000.0ms  2000.0ms         -  2000.0ms  4020.0ms         0.0ms  reservoir #0 (start pump)
+        D     2000.0ms  2000.0ms  2000.0ms         -  4020.0ms       102.5ms  hilltop #0 (start pump)
+      The limit is the ceiling: 100.0ms. The second-highest fair turnaround is 4020.0ms.
+      The turnaround is the second-lowest wait: 102.5ms.
+
+    At 13.402s, A replaces D, with 4 orders committed.
+      B voted at 12.400s: the turnaround was 102.5ms, and the limit 100.0ms.
+      C voted at 12.402s: the turnaround was 197.5ms, and the limit 100.0ms.
+      A voted too, but it's the faulty one.
+
+      The reports that B held when it voted:
+        from    ping A    ping B    ping C    ping D      fair  longest wait  for
+        A            -  2000.0ms  2000.0ms  2000.0ms  4020.0ms       197.5ms  intake #1 (stop pump)
+        B     2000.0ms         -  2000.0ms  2000.0ms  4020.0ms      1005.0ms  reservoir #0 (start pump)
+        C     2000.0ms  2000.0ms         -  2000.0ms  4020.0ms       102.5ms  reservoir #0 (start pump)
+        D     2000.0ms  2000.0ms  2000.0ms         -  4020.0ms         5.0ms  hilltop #0 (start pump)
+      The limit is the ceiling: 100.0ms. The second-highest fair turnaround is 4020.0ms.
+      The turnaround is the second-lowest wait: 102.5ms.
+
+    A leads to the end.
+
+    With measured limits and a ceiling of 100ms: 4 replacements
+        station    issued  committed  mean delay  worst delay
+        intake          2          2    9110.0ms    15213.4ms
+        reservoir       2          2   15613.5ms    15775.2ms
+        hilltop         5          5   15058.0ms    15614.8ms
+        harbor          3          3    3674.1ms     4008.1ms
+
+    With only a timeout of 1s: 1 replacement
+        station    issued  committed  mean delay  worst delay
+        intake          2          2    3505.0ms     4003.4ms
+        reservoir       2          2    5879.7ms     6754.2ms
+        hilltop         5          5    6360.5ms     6917.3ms
+        harbor          3          3    3007.4ms     3009.8ms
+
+    """
+}
