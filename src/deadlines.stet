@@ -31,6 +31,8 @@ pub fn late_orders(service: Service, deadline: Duration) -> List<Size> {
 
 // Those that were never committed come first, and then the slowest. Ties go by lower number.
 pub fn worst_first(service: Service, numbers: [Size]) -> List<Size> {
+  claim is_permutation(result, numbers)
+
   numbers.sorted_by(number => {
     delay = service.delays.get(number)
     (delay is not none, -(delay else 0s), number)

@@ -64,6 +64,11 @@ pub fn History.observe(edit self, replica: Replica, now: Duration) {
 }
 
 fn History.observe_ledger(edit self, id: ReplicaId, ledger: [Order], now: Duration) {
+  // A delay is settled by the first commit, and no later one changes it.
+  claim every station in 0..station_count {
+    (old @service)[station].delays.is_prefix_of(@service[station].delays)
+  }
+
   for position in @ledger_sizes[id]..ledger.size {
     order = ledger[position]
     if position == @orders.size {

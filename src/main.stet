@@ -4,7 +4,7 @@
 import cli
 import io
 import ./cluster { ReplicaId, replica_count, replica_name, replica_named }
-import ./deadlines { is_any_late }
+import ./deadlines { Deadlines, is_any_late }
 import ./history { Disagreement }
 import ./hosts { Fault, Host, Misconduct }
 import ./monitor { Monitor }
@@ -116,6 +116,11 @@ fn Options.scenario(self, site: Site) -> Scenario {
     listed_orders: site.orders,
     seed: @seed,
   }
+}
+
+// A run is given nothing but its scenario, so a deadline never changes what the replicas do.
+pub proof fn deadlines_are_ignored(options: Options, site: Site, deadlines: Deadlines) {
+  claim options.scenario(Site { ..site, deadlines }) == options.scenario(site)
 }
 
 type Comparison { output: Text, has_late_order: Bool }  // Late with measured limits, that is.
