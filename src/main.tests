@@ -815,3 +815,11 @@ test "committing other orders doesn't bring the ceiling back" with scenarios {
 
     """
 }
+
+test "a link that's down shelters a staller, even from a ceiling, until it's back" with scenarios {
+  arguments = "stall --ceiling 100ms --duration 4s"
+  down = "link B C down from 1s\n"
+  expect run_at_site(arguments, down).stdout.contains("ceiling of 100ms: 0 replacements\n")
+  expect run_at_site(arguments, down + "link B C 5ms from 3s").stdout
+    .contains("ceiling of 100ms: 1 replacement\n")
+}

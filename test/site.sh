@@ -1,0 +1,49 @@
+#!/bin/sh
+# Runs the built program on the largest sites, and on real files.
+set -eu
+
+expect_text() {
+  grep -qF -- "$1" out || { echo "expected '$1', but got: $(head -n 50 out)"; exit 1; }
+}
+
+expect_exit() {
+  wanted=$1
+  shift
+  code=0
+  "$@" || code=$?
+  [ "$code" = "$wanted" ] || { echo "$*: exited with $code, not $wanted" >&2; exit 1; }
+}
+
+# The CPU seconds that twenty minutes take.
+seconds_with() {
+  ("$PROGRAM" stall --duration 20m "$@" > out; times) > used
+  awk 'NR == 2 { split($1, part, /[ms]/); print part[1] * 60 + part[2] }' used
+}
+
+# A day's readings, latest first. Each gives the default delay, so the runs do the same work.
+awk 'BEGIN { for (n = 99999; n >= 0; n--) print "link B C 5ms from " n * 864 "ms" }' > day.txt
+plain=$(seconds_with)
+mv out plain
+day=$(seconds_with --site day.txt)
+cmp plain out
+awk "BEGIN { exit !($day < 3 * $plain) }" ||
+  { echo "a run took ${plain}s, but ${day}s with a day's readings"; exit 1; }
+
+echo 'link C B down from 0s' >> day.txt
+expect_exit 2 "$PROGRAM" stall --site day.txt 2> out
+expect_text 'day.txt: line 100001:'
+
+# As many orders, which all miss their deadline.
+awk 'BEGIN { for (n = 99999; n >= 0; n--) print "order " n * 100 "us hilltop stop" }' > orders.txt
+echo 'deadline hilltop 1ms' >> orders.txt
+expect_exit 4 "$PROGRAM" favor --site orders.txt --log > out
+expect_text 'Late at hilltop, with a deadline of 1ms: 100000 of 100000.'
+expect_text '100000. hilltop #99999 (stop pump)'
+
+# Lost output outranks a late order.
+echo 'deadline hilltop 1ms' > tight.txt
+if [ -w /dev/full ]; then expect_exit 3 "$PROGRAM" honest --site tight.txt > /dev/full 2> out; fi
+
+mkdir folder
+expect_exit 2 "$PROGRAM" honest --site folder 2> out
+expect_text '"folder"'
