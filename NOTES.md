@@ -15,7 +15,7 @@ These assume that at most one of the four replicas is faulty.
    waited past the limit, unless the leader signed conflicting proposals.
 3. One replica's invented timings can't convict a leader, or save one that the rest find too slow.
 4. A leader is judged by the oldest waiting order, however quickly it serves other stations.
-5. A leader that falls short is replaced, and every order is committed once the network delivers,
+5. Once the network delivers, a leader that falls short is replaced and every order is committed,
    however low the ceiling, and even if the other stations never pause.
 6. Whatever the site, only orders that its stations issued are committed, each once, as it was
    issued, and in the order that its station issued them.
@@ -66,9 +66,9 @@ The owner has settled the first five.
   the links between replicas.
 - An order's printed delay runs from its issue until the first honest replica commits it.
 - A run ends when the stations have stopped and every honest replica has every order, or else 60s
-  after they stop. Orders that are left uncommitted are reported, and the exit code is still 0.
-  On a very slow network, the four leaders that a low ceiling costs can use up those 60s, as in
-  `honest --delay 4s --ceiling 1ms`.
+  after they stop. Orders that are left uncommitted are reported, and only change the exit code if
+  their station has a deadline. On a very slow network, the four leaders that a low ceiling costs
+  can use up those 60s, as in `honest --delay 4s --ceiling 1ms`.
 - A faulty replica follows the rules until `--from`, and whenever its fault doesn't fit its role,
   as with a staller that no longer leads. Options that a scenario has no use for are ignored.
 - A site's file applies to both runs. Before a pair's first `link` entry, `--delay` holds for it.

@@ -35,7 +35,51 @@ has only a 1s timeout, where nobody is replaced and orders take over 900ms.
       The turnaround is the second-lowest wait: 97.3ms.
 
 A seed repeats a run exactly, and a simulated hour takes about 12 seconds. The exit code is 2 for a
-wrong option, 3 if output was lost, and 1 if honest replicas disagreed, which would be a bug.
+wrong option or site file, 3 if output was lost, and 1 if honest replicas disagreed, which would be a
+bug. Otherwise it's 4 if an order missed its deadline with measured limits.
+
+## Your own site
+`--site FILE` gives any scenario your own links, orders and deadlines, for both runs. This site has
+two control rooms, with A and B in one, and C and D in the other.
+
+    link A C 40ms
+    link A D 40ms
+    link B C 40ms
+    link B D 40ms
+
+    order 1s intake start
+    order 3s hilltop stop  # the tank is full
+    order 6s hilltop start
+
+    deadline hilltop 700ms
+
+With that in rooms.txt, `out/stallwatch stall --site rooms.txt` ends like this.
+
+    With measured limits: 1 replacement
+        ...
+      Late at hilltop, with a deadline of 700ms: 0 of 2.
+
+    With only a timeout of 1s: 0 replacements
+        ...
+      Late at hilltop, with a deadline of 700ms: 2 of 2.
+        hilltop #0 (stop pump), issued at 3.000s, took 1059.8ms.
+        hilltop #1 (start pump), issued at 6.000s, took 1048.6ms.
+
+- `link X Y DELAY [from TIME]` replaces `--delay` between two replicas, both ways, from TIME (0s by
+  default) until that pair's next entry in time. `down` for DELAY loses all that's sent. `--far`,
+  `--jitter`, `--loss` and `--cut` apply on top.
+- `order TIME STATION start|stop` issues an order. If there's any, the file's are the only orders.
+- `deadline STATION TIME` counts that station's orders that take longer, or are never committed. The
+  worst five are shown.
+
+Lines come in any order, `#` begins a comment, and times and names are written as in the options.
+A wrong file is refused with its first wrong line and the reason. A day's readings, 100,000 lines,
+take about 0.2s to read.
+
+**A link that's down may shelter a faulty leader.** Replicas don't pass on each other's reports or
+single votes, so removing a leader without its help takes three followers that can hear each other.
+With `link B C down from 1s`, only D votes against A in `stall`, and A stays until the link is back.
+A ceiling doesn't help, and nor does the timeout. If A proposes nothing, nothing is committed.
 
 ## A remote site, and the ceiling
 **Without a ceiling, a liar can raise the limit to the farthest honest replica's figure.** Here C is
@@ -114,6 +158,12 @@ These hold whatever a replica is sent, in any order, so long as at most one repl
 - Once a wait has passed a ceiling in force, every heartbeat under that leader reports a wait that's
   at least as long, again leaving out one at which the leader is replaced.
 
+**Deadlines**
+- Given the delays that a run recorded, an order is counted late just if it has none, or one that's
+  longer than its deadline. A recorded delay never changes. That it's the time until an honest
+  replica first committed the order is only tested.
+- A site's deadlines make no difference to the scenario that the replicas are run on.
+
 **One liar**
 - Whichever replica lies, reports only convict a leader if two of the others each waited longer than
   a ceiling in force, or than two of the others call fair. They always convict if all three waited
@@ -141,13 +191,17 @@ anything is ever committed, or that a replica never panics.
   or than a ceiling in force.
 - That every order is committed, despite loss, outages and a ceiling that's too low. Tests also try
   this against an adversary that votes for everything, forks, and loses, delays and replays
-  messages, and after leaders that leave their blocks half committed. In each test, the stations
-  stop in the end.
+  messages, and after leaders that leave their blocks half committed.
+- That a liar can't use a low ceiling to hold one station back while the others never pause. The
+  liar that's tried helps to vote out each honest leader, and serves the other stations in its turn.
+- That a site's orders are the only ones committed, each with the action that its file gave.
 - That heartbeats come every 100ms, and that orders, proposals, votes and handovers are passed on
   and repeated.
 - That a fair turnaround is twice a round trip and a batch interval, and that an old round trip is
   forgotten.
-- That a run's time grows in step with its length, even through a long outage.
-- The simulated network and faults, the options and the printed report.
+- That a run's time grows in step with its length, even through a long outage. It grows faster if
+  messages are also being lost while nothing can be committed.
+- The simulated network and faults, the options, the site's file, the printed report and the exit
+  code.
 
 That only a station can issue an order is kept by types, and by the limits in package.stet.
