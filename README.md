@@ -35,8 +35,8 @@ has only a 1s timeout, where nobody is replaced and orders take over 900ms.
       The turnaround is the second-lowest wait: 97.3ms.
 
 A seed repeats a run exactly, and a simulated hour takes about 12 seconds. The exit code is 2 for a
-wrong option or site file, 3 if output was lost, and 1 if honest replicas disagreed, which would be a
-bug. Otherwise it's 4 if an order missed its deadline with measured limits.
+wrong option or site file, 3 if output was lost, and 1 if honest replicas disagreed, which would be
+a bug. Otherwise it's 4 if an order missed its deadline with measured limits.
 
 ## Your own site
 `--site FILE` gives any scenario your own links, orders and deadlines, for both runs. This site has
@@ -152,8 +152,9 @@ These hold whatever a replica is sent, in any order, so long as at most one repl
 
 **The ceiling**
 - A replica's ceiling is in force unless it holds an uncommitted order that reached it four or more
-  leaders ago. Neither hearing of that order again nor committing others restarts its count. A
-  replica with only a timeout has no ceiling.
+  leaders ago. Neither hearing of that order again nor committing others restarts its count. That
+  an order which only comes inside a block is counted too is only tested. A replica with only a
+  timeout has no ceiling.
 - While it's in force, no report or delay lifts the limit above it. A ceiling never raises a limit.
 - Once a wait has passed a ceiling in force, every heartbeat under that leader reports a wait that's
   at least as long, again leaving out one at which the leader is replaced.

@@ -290,6 +290,14 @@ test "leaders that a replica skips count toward setting the ceiling aside" {
   expect follower.ceiling() == if view == 3 { 100ms } else { none }
 }
 
+test "an order that only comes in a proposal counts too" {
+  var follower = Follower.with_ceiling(100ms)
+  block = Block.new(genesis, [follower.issuer.issue(:harbor)])
+  follower.hear(0, :proposal(proposal(0, block.id), [block]), 0s)
+  follower.enter(4, 1s)
+  expect follower.ceiling() is none
+}
+
 test "an order that overtakes an earlier one counts its leaders from when it came" {
   var follower = Follower.with_ceiling(100ms)
   first = follower.issuer.issue(:harbor)
