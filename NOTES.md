@@ -1,10 +1,13 @@
 # Notes
 
 ## Open questions
-- **Has an order "reached" a replica that still lacks an earlier one from its station?** Yes, since
-  the replica holds it. So its four leaders count from then, though its wait only starts once the
-  earlier ones are there. The alternative is to start both together, which would keep the ceiling in
-  force a little longer after lost messages.
+- **What if an urgent order is proposed together with an earlier, ordinary one from its station?**
+  The ticket would put the urgent one first, but rule 6 forbids that: a pump that's told to start
+  and then urgently to stop would be left running. So the urgent order takes its station's earlier
+  ones to the front with it, where they go station by station like the urgent ones, and show no
+  mark. They pass other stations' ordinary orders, and may come before a later station's urgent one.
+  The alternative is to leave them in place and the urgent order behind them, so that harbor's stop
+  would still come last.
 
 ## Rules that must always hold
 These assume that at most one of the four replicas is faulty.
@@ -25,9 +28,11 @@ These assume that at most one of the four replicas is faulty.
 8. An order is only counted on time if an honest replica committed it within its deadline, and no
    such order is counted late.
 9. A deadline never changes what the replicas do.
+10. Marking orders as urgent never changes any order's delay, who leads, or the exit code.
+11. A run with no urgent order prints nothing of the mark, and each batch goes station by station.
 
 ## Other rules
-The owner has settled the first five.
+The owner has settled the first six.
 
 - An honest but distant leader is replaced, as in `honest --far A 10ms`. Nobody can tell it from one
   that stalls and delays its pongs to match.
@@ -38,6 +43,8 @@ The owner has settled the first five.
 - A replica doesn't ration what a peer asks of it. A liar can fill its memory with votes and blocks
   that lead nowhere, or ask over and over for every order or block.
 - Turnaround is measured to the proposal, which is the only part that the leader does alone.
+- An order's four leaders count from when it came to a replica, even if that still lacks an earlier
+  one from its station. Its wait only starts once the earlier ones are there.
 - Leaders take turns from A to D, and then A again, even if it was voted out before.
 - `--ceiling` has to be more than zero, and never affects the run with only a timeout.
 - While a ceiling is in force, the limit is the lower of it and the second-highest fair turnaround.
@@ -82,3 +89,7 @@ The owner has settled the first five.
 - An order that's uncommitted when the run ends is late, even if its deadline is still to come.
 - In a site's file, replicas' names may be in either case, and every other word is in lower case. A
   time is one word. A comment may be in any encoding, and a leading byte-order mark is ignored.
+- An urgent order stays behind the blocks that a new leader inherits. Orders whose proposals were
+  dropped with the old leader are proposed afresh, together, and then the urgent ones go first.
+- Every simulated leader puts urgent orders first, even a faulty one. Followers don't check that,
+  since a liar could as well split its batch in two.
