@@ -33,7 +33,7 @@ fn contents_of(parent: BlockId, orders: [Order]) -> List<u8> {
   var contents = copy parent.digest[..]
   contents.put_be64(u64(parent.height))
   for order in orders {
-    contents.extend([u8(Int(order.station)), u8(Int(order.action))])
+    contents.extend([u8(Int(order.station)), u8(Int(order.action)), u8(Int(order.is_urgent))])
     contents.put_be64(u64(order.number))
   }
 
@@ -41,17 +41,18 @@ fn contents_of(parent: BlockId, orders: [Order]) -> List<u8> {
 }
 
 spec fn spells_block(bytes: [u8], parent: BlockId, orders: [Order]) -> Bool {
-  bytes.size == 40 + 10 * orders.size
+  bytes.size == 40 + 11 * orders.size
     and bytes[..32] == parent.digest
     and big_endian(bytes[32..40]) == parent.height
-    and every at, order in orders { spells_order(bytes[40 + 10 * at..50 + 10 * at], order) }
+    and every at, order in orders { spells_order(bytes[40 + 11 * at..51 + 11 * at], order) }
 }
 
 spec fn spells_order(bytes: [u8], order: Order) -> Bool {
-  bytes.size == 10
+  bytes.size == 11
     and bytes[0] == Int(order.station)
     and bytes[1] == Int(order.action)
-    and big_endian(bytes[2..]) == order.number
+    and bytes[2] == Int(order.is_urgent)
+    and big_endian(bytes[3..]) == order.number
 }
 
 // Different blocks have different contents, so they can only share an id if SHA-256 collides.

@@ -35,6 +35,15 @@ test "a block's id depends on its parent, and on each order's number" {
   expect Block.new(block.id, [third]).id != Block.new(rival.id, [third]).id
 }
 
+test "a block's id depends on each order's mark" {
+  ids = [false, true].map(is_urgent => {
+    var issuer = Issuer.new()
+    Block.new(genesis, [issuer.issue(:intake, :stop, is_urgent)]).id
+  })
+
+  expect ids[0] != ids[1]
+}
+
 // Each block grows from one of the latest few, so the tree is deep and has forks.
 test "a block extends just those whose orders it starts with" (seed: u32) {
   var rng = random.new(seed), tree = BlockTree.new()

@@ -11,10 +11,14 @@ pub type Order {
   pub readonly station: Station,
   pub readonly number: Size,  // Each station counts from 0.
   pub readonly action: Action,
+  pub readonly is_urgent: Bool,
 }
 
 pub Order is Shown {
-  fn text(self) -> Text { "{@station.name} #{@number} ({@action.name} pump)" }
+  fn text(self) -> Text {
+    mark = if @is_urgent { ", urgent" } else { "" }
+    "{@station.name} #{@number} ({@action.name} pump{mark})"
+  }
 }
 
 // A number of orders for each station. Orders are handled in sequence, so this says which ones.
@@ -51,13 +55,24 @@ pub type Issuer { pub readonly issued: Counts = no_orders }
 pub fn Issuer.new() -> Issuer { Issuer {} }
 
 // Unless it's given the action, each station starts and stops its pump in turn.
-pub fn Issuer.issue(edit self, station: Station, action: Action? = none) -> Order {
+pub fn Issuer.issue(
+  edit self,
+  station: Station,
+  action: Action? = none,
+  is_urgent: Bool = false,
+) -> Order {
   claim result.station == station and result.number == (old @issued)[Int(station)]
   claim action is none or action == result.action
+  claim result.is_urgent == is_urgent
 
   number = @issued[Int(station)]
   @issued[Int(station)] += 1
-  Order { station, number, action: action else if number % 2 == 0 { :start } else { :stop } }
+  Order {
+    station,
+    number,
+    action: action else if number % 2 == 0 { :start } else { :stop },
+    is_urgent,
+  }
 }
 
 expect Station.all.size == station_count

@@ -15,7 +15,7 @@ pub const grace_period = 60s
 pub type Span = Duration where it >= 0s, "can't be negative"
 pub type Interval = Duration where it > 0s, "has to be more than zero"
 
-pub data ListedOrder { at: Span, station: Station, action: Action }
+pub data ListedOrder { at: Span, station: Station, action: Action, is_urgent: Bool = false }
 
 pub data Scenario {
   policy: Policy = :measured,
@@ -31,7 +31,7 @@ fn Scenario.fault_of(self, id: ReplicaId) -> Fault? {
   if @fault?.replica == id { @fault } else { none }
 }
 
-type Event = issue(Station) | issue_listed(Station, Action) | input(ReplicaId, Input)
+type Event = issue(Station) | issue_listed(ListedOrder) | input(ReplicaId, Input)
 
 // Events that are due together happen in the order that they were scheduled.
 type Scheduled { at: Duration, serial: Int, event: Event }
@@ -85,7 +85,7 @@ fn World.new(scenario: Scenario) -> World {
   }
 
   for order in scenario.listed_orders.sorted_by(order => order.at) {
-    world.agenda.push_back(world.stamp(order.at, :issue_listed(order.station, order.action)))
+    world.agenda.push_back(world.stamp(order.at, :issue_listed(order)))
   }
 
   world
@@ -116,7 +116,8 @@ fn World.handle(edit self, event: Event, now: Duration) {
       @submit(@issuer.issue(station), now)
       @schedule_order(station, now)
     }
-    :issue_listed(station, action) => @submit(@issuer.issue(station, action), now)
+    :issue_listed(order) =>
+      @submit(@issuer.issue(order.station, order.action, order.is_urgent), now)
     :input(id, input) => @step(id, input, now)
   }
 }

@@ -16,7 +16,7 @@ pub table Problem | reason: LogLine {
   not_utf8        | "the text isn't UTF-8"
   unknown_kind    | "expected link, order or deadline"
   link_form       | "expected link X Y DELAY [from TIME]"
-  order_form      | "expected order TIME STATION start|stop"
+  order_form      | "expected order TIME STATION start|stop [urgent]"
   deadline_form   | "expected deadline STATION TIME"
   bad_replica     | "a replica must be A, B, C or D"
   bad_station     | "a station has to be one of intake, reservoir, hilltop, harbor"
@@ -55,7 +55,8 @@ fn Draft.add_line(edit self, line: [u8]) {
     ["link", one, other, delay] => @add_link(one, other, delay, from: "0s")
     ["link", one, other, delay, "from", from] => @add_link(one, other, delay, from)
     ["link", ..] => fail Problem.link_form
-    ["order", at, station, action] => @add_order(at, station, action)
+    ["order", at, station, action] => @add_order(at, station, action, is_urgent: false)
+    ["order", at, station, action, "urgent"] => @add_order(at, station, action, is_urgent: true)
     ["order", ..] => fail Problem.order_form
     ["deadline", station, time] => @add_deadline(parse_station(station), parse_time(time))
     ["deadline", ..] => fail Problem.deadline_form
@@ -76,11 +77,12 @@ fn Draft.add_link(edit self, one: Str, other: Str, delay: Str, from: Str) {
   @site.links.push(entry)
 }
 
-fn Draft.add_order(edit self, at: Str, station: Str, action: Str) {
+fn Draft.add_order(edit self, at: Str, station: Str, action: Str, is_urgent: Bool) {
   @site.orders.push(ListedOrder {
     at: parse_time(at),
     station: parse_station(station),
     action: Action.from_name(action) else fail Problem.bad_action,
+    is_urgent,
   })
 }
 

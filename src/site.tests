@@ -17,6 +17,11 @@ test "orders may repeat, and stay in the file's order" {
     == [late, ListedOrder { at: 0s, station: :intake, action: :start }, late]
 }
 
+test "an order may be marked urgent, but not from a comment" {
+  text = "order 1s harbor stop\turgent\r\norder 1s harbor stop urgent# full\norder 1s harbor stop #urgent"
+  expect parse_site(text).orders.map(order => order.is_urgent) == [true, true, false]
+}
+
 test "an empty file is a site like any other" { expect parse_site("") == Site {} }
 
 test "only a comment may be in another encoding" {
@@ -69,4 +74,16 @@ test problem_with {
   "deadline harbor -1s"       => :bad_time
   "deadline harbor 0ms"       => :zero_deadline
   "deadline intake 1s"        => :second_deadline
+}
+
+test "the mark is one word, in lower case, at the end of an order" {
+  expect problem_with(
+    "order 1s harbor stop {each("URGENT", "Urgent", "urgent urgent", "urgent now")}"
+  ) == :order_form
+  expect problem_with(each("order 1s harbor urgent stop", "order urgent 1s harbor stop"))
+    == :order_form
+  expect problem_with("order 1s harbor urgent") == :bad_action
+  expect problem_with("urgent order 1s harbor stop") == :unknown_kind
+  expect problem_with("link A B 1ms urgent") == :link_form
+  expect problem_with("deadline harbor 1s urgent") == :deadline_form
 }
