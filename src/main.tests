@@ -823,3 +823,23 @@ test "a link that's down shelters a staller, even from a ceiling, until it's bac
   expect run_at_site(arguments, down + "link B C 5ms from 3s").stdout
     .contains("ceiling of 100ms: 1 replacement\n")
 }
+
+test "an urgent stop takes its station's earlier start along, and never passes it" with scenarios {
+  site = """
+    order 1.001s intake start
+    order 1.002s harbor start
+    order 1.003s harbor stop urgent
+    order 1.004s harbor stop
+
+    """
+
+  result = run_at_site("honest --duration 2s --jitter 0 --log", site)
+  expect result.exit_code == 0 and result.stdout.ends_with("""
+    Committed orders
+      1. harbor #0 (start pump)
+      2. harbor #1 (stop pump, urgent)
+      3. intake #0 (start pump)
+      4. harbor #2 (stop pump)
+
+    """)
+}

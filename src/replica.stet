@@ -14,6 +14,7 @@ import ./pool { Arrival, Pool }
 import ./receipts { Receipt, Receipts }
 import ./signatures { Certificate, Signed, Signers, SigningKey, Tally }
 import ./thresholds { has_honest_witnesses }
+import ./urgency { urgent_first }
 import ./voter { Voter, is_fork, starting_point }
 import ./waiting { Watch }
 

@@ -431,3 +431,102 @@ test "an order is on time just if an honest replica's ledger has it by its deadl
       == late.filter(order => order.0 == station)
   }
 }
+
+// There are few moments to choose from, so that orders are often proposed together.
+type Burst = Int where 0 <= it <= 3
+type MarkedOrders = List<(Burst, Station, Action, Bool)> where 1 <= it.size <= 16
+
+fn marked_scenario(
+  conduct: Conduct,
+  replica: ReplicaId,
+  orders: MarkedOrders,
+  readings: Readings,
+  seed: Int,
+) -> Scenario {
+  Scenario {
+    policy: each(Policy.measured, :capped(10ms), :fixed(1s)),
+    fault: Fault { replica, misconduct: conduct.misconduct(), from: 500ms },
+    conditions: Conditions { links: links_from(readings), loss: each(0, 20) },
+    length: 1s,
+    listed_orders: orders.map(((burst, station, action, is_urgent)) => {
+      ListedOrder { at: burst * 300ms, station, action, is_urgent }
+    }),
+    seed,
+  }
+}
+
+fn Scenario.unmarked(self) -> Scenario {
+  Scenario {
+    ..self,
+    listed_orders: @listed_orders.map(order => ListedOrder { ..order, is_urgent: false }),
+  }
+}
+
+test "marking orders as urgent changes no delay, no vote and no leader" (
+  seed: u32,
+  conduct: Conduct,
+  replica: ReplicaId,
+  orders: MarkedOrders,
+  readings: Readings,
+) {
+  scenario = marked_scenario(conduct, replica, orders, readings, seed)
+  marked = run(scenario)
+  plain = run(scenario.unmarked())
+  expect_complete(marked, faulty: replica)
+  expect marked.replacements == plain.replacements
+  expect marked.service.map(service => (service.issued_at, service.delays))
+    == plain.service.map(service => (service.issued_at, service.delays))
+  expect marked.charges.map(((id, charge)) => (id, charge.at, charge.offense))
+    == plain.charges.map(((id, charge)) => (id, charge.at, charge.offense))
+
+  for station in Station.all {
+    committed = marked.orders.filter(order => order.station == station)
+    expect committed.map(order => (order.action, order.is_urgent))
+      == scenario.listed_orders
+        .filter(order => order.station == station)
+        .sorted_by(order => order.at)
+        .map(order => (order.action, order.is_urgent))
+  }
+}
+
+// A slow model: each urgent order in turn, after any that its station issued before it, and then
+// the rest.
+fn expected_sequence(batch: [Order]) -> List<Order> {
+  by_station = batch.sorted_by(order => (Int(order.station), order.number))
+  var sequence = List<Order>()
+  for urgent in by_station.filter(order => order.is_urgent) {
+    for order in by_station {
+      if order.station == urgent.station and order.number <= urgent.number {
+        sequence.push_unique(order)
+      }
+    }
+  }
+
+  for order in by_station { sequence.push_unique(order) }
+  sequence
+}
+
+test "every leader puts the urgent orders first, even a faulty one" (
+  seed: u32,
+  conduct: Conduct,
+  replica: ReplicaId,
+  orders: MarkedOrders,
+  readings: Readings,
+) {
+  var world = World.new(marked_scenario(conduct, replica, orders, readings, seed))
+  var seen = Set<Order>()
+  while not world.is_settled() or not world.agenda.is_empty() {
+    next = world.next_event() else panic("each replica's next tick is always queued")
+    expect next.at < grace_period
+    if next.event is :input(_, :message(_, :proposal(_, blocks))) {
+      for block in blocks {
+        expect block.orders.value == expected_sequence(block.orders.value)
+        seen.extend(block.orders.value)
+      }
+    }
+
+    world.handle(next.event, next.at)
+  }
+
+  expect seen.size == orders.size
+}
