@@ -3,6 +3,7 @@
 // Simulates a scenario twice, with measured limits and with an ordinary timeout, and prints both.
 import cli
 import io
+import ./blocks { Block }
 import ./cluster { ReplicaId, replica_count, replica_name, replica_named }
 import ./deadlines { Deadlines, is_any_late }
 import ./history { Disagreement }
@@ -32,6 +33,9 @@ claim never uses SigningKey.sign except [
 
 // Every wait comes from the one function that's proved to note only real ones.
 claim never uses Monitor.note_wait except [Replica.note_oldest_wait]
+
+// Every leader's blocks come from the one function that's proved to put urgent orders first.
+claim never uses Block.new except [Replica.propose]
 
 type Kind =
   | stall   // the leader delays every proposal, but by less than the timeout

@@ -4,6 +4,8 @@ part of replica
 // Proposes every order that the leader's chain lacks. It doesn't wait for earlier blocks to be
 // committed, so a follower that holds back its votes can't make the leader look slow.
 fn Replica.propose(edit self) {
+  claim before Block.new(_, batch) { last urgent_first returned batch }
+
   basis = @voter.accepted?.statement.basis else Frozen.of(@term.handovers)
   var tip = @voter.tip() else starting_point(@view(), basis.value) else return
   orders = @pool.beyond(@tree.counts(tip))
