@@ -40,6 +40,14 @@ expect_exit 4 "$PROGRAM" favor --site orders.txt --log > out
 expect_text 'Late at hilltop, with a deadline of 1ms: 100000 of 100000.'
 expect_text '100000. hilltop #99999 (stop pump)'
 
+# As many in one batch. Harbor's last is urgent, and takes all of its earlier ones along.
+awk 'BEGIN { for (n = 0; n < 50000; n++) print "order 1s intake start\norder 1s harbor stop" }' |
+  sed '$s/$/ urgent/' > urgent.txt
+"$PROGRAM" honest --duration 2s --jitter 0 --site urgent.txt --log > out
+expect_text ' 1. harbor #0 (stop pump)'
+expect_text ' 50000. harbor #49999 (stop pump, urgent)'
+expect_text ' 50001. intake #0 (start pump)'
+
 # Lost output outranks a late order.
 echo 'deadline hilltop 1ms' > tight.txt
 if [ -w /dev/full ]; then expect_exit 3 "$PROGRAM" honest --site tight.txt > /dev/full 2> out; fi
