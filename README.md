@@ -68,7 +68,8 @@ With that in rooms.txt, `out/stallwatch stall --site rooms.txt` ends like this.
 - `link X Y DELAY [from TIME]` replaces `--delay` between two replicas, both ways, from TIME (0s by
   default) until that pair's next entry in time. `down` for DELAY loses all that's sent. `--far`,
   `--jitter`, `--loss` and `--cut` apply on top.
-- `order TIME STATION start|stop` issues an order. If there's any, the file's are the only orders.
+- `order TIME STATION start|stop [urgent]` issues an order. If there's any, the file's are the only
+  orders.
 - `deadline STATION TIME` counts that station's orders that take longer, or are never committed. The
   worst five are shown.
 
@@ -80,6 +81,28 @@ take about 0.2s to read.
 single votes, so removing a leader without its help takes three followers that can hear each other.
 With `link B C down from 1s`, only D votes against A in `stall`, and A stays until the link is back.
 A ceiling doesn't help, and nor does the timeout. If A proposes nothing, nothing is committed.
+
+## Urgent orders
+The orders that a leader proposes together go station by station: intake, reservoir, hilltop and
+harbor. Those that a site marks `urgent`, in lower case at the end of the line, go first.
+
+    order 1.001s intake start
+    order 1.001s harbor stop urgent  # the tank is about to overflow
+
+With that in tank.txt, `out/stallwatch honest --site tank.txt --log` ends like this. The mark is
+shown wherever an order is printed.
+
+    Committed orders
+      1. harbor #0 (stop pump, urgent)
+      2. intake #0 (start pump)
+
+The urgent ones go station by station among themselves, and so do the rest. An urgent order isn't
+proposed any sooner, and doesn't pass orders that were proposed before it, so a mark changes no
+delay, no leader and no exit code. Random orders are never urgent.
+
+**An urgent order never passes an earlier one from its own station,** since a stop that passed a
+start would leave the pump running. If they're proposed together, it takes the earlier one to the
+front with it. NOTES.md has this as an open question.
 
 ## A remote site, and the ceiling
 **Without a ceiling, a liar can raise the limit to the farthest honest replica's figure.** Here C is
@@ -138,6 +161,15 @@ These hold whatever a replica is sent, in any order, so long as at most one repl
 - The blocks that a replica picks for a handover, or for a peer that's behind, reach back to its
   committed chain, even from a branch that was dropped.
 
+**Urgent orders** (src/urgency.stet)
+- Every block that the program's leaders make has had its urgent orders put first. Followers don't
+  check this, so it says nothing of a liar that runs other code.
+- That step loses and repeats no order, keeps each station's sequence and the urgent orders' own,
+  and leaves a batch with no urgent order as it was.
+- An ordinary order is only ahead of an urgent one if it's also ahead of one from its own station.
+  In a batch where none is, the ordinary ones keep their sequence too. Their sequence in other
+  batches is only tested, and so is that a batch starts out station by station.
+
 **Waits**
 - At each heartbeat, a replica sends every peer a wait that's at least that of its oldest unserved
   order, at any station, and of any wait that ended in the last half second. This leaves out a
@@ -195,7 +227,9 @@ anything is ever committed, or that a replica never panics.
   messages, and after leaders that leave their blocks half committed.
 - That a liar can't use a low ceiling to hold one station back while the others never pause. The
   liar that's tried helps to vote out each honest leader, and serves the other stations in its turn.
-- That a site's orders are the only ones committed, each with the action that its file gave.
+- That a site's orders are the only ones committed, each with the action and the mark that its file
+  gave.
+- That marking orders as urgent changes no delay, vote or leader, and so no exit code.
 - That heartbeats come every 100ms, and that orders, proposals, votes and handovers are passed on
   and repeated.
 - That a fair turnaround is twice a round trip and a batch interval, and that an old round trip is
