@@ -166,9 +166,10 @@ These hold whatever a replica is sent, in any order, so long as at most one repl
   check this, so it says nothing of a liar that runs other code.
 - That step loses and repeats no order, keeps each station's sequence and the urgent orders' own,
   and leaves a batch with no urgent order as it was.
-- An ordinary order is only ahead of an urgent one if it's also ahead of one from its own station.
-  In a batch where none is, the ordinary ones keep their sequence too. Their sequence in other
-  batches is only tested, and so is that a batch starts out station by station.
+- Within a batch, an ordinary order only goes ahead of an urgent one if it's taken along by an
+  urgent one from its own station. Where none is taken along, the ordinary ones keep their sequence
+  too. Their sequence in other batches is only tested, and so is that a batch starts out station by
+  station.
 
 **Waits**
 - At each heartbeat, a replica sends every peer a wait that's at least that of its oldest unserved
