@@ -150,6 +150,11 @@ The modules agreement, chains, conduct and waiting are only for proofs, and none
 
 ## What's proved
 These hold whatever a replica is sent, in any order, so long as at most one replica is faulty.
+They don't say that an order is ever committed, that a slow leader is ever replaced, or that a
+replica never panics. They believe what they're told of the time and of who sent a message.
+
+A **block** is a batch of orders that a leader proposes together. A **heartbeat** is a replica's
+round of pings and reports, every 100ms. A **handover** tells a new leader which block to build on.
 
 **Committed orders**
 - Two honest replicas never have different orders at one position (src/agreement.stet). The proof
@@ -166,22 +171,26 @@ These hold whatever a replica is sent, in any order, so long as at most one repl
   check this, so it says nothing of a liar that runs other code.
 - That step loses and repeats no order, keeps each station's sequence and the urgent orders' own,
   and leaves a batch with no urgent order as it was.
-- Within a batch, an ordinary order only goes ahead of an urgent one if it's taken along by an
-  urgent one from its own station. Where none is taken along, the ordinary ones keep their sequence
-  too. Their sequence in other batches is only tested, and so is that a batch starts out station by
-  station.
+- Within a batch, an ordinary order only goes ahead of an urgent one if a later, urgent order from
+  its own station takes it along. In a batch with no such order, the ordinary ones keep their
+  sequence too.
+- The ordinary orders' sequence when some are taken along is only tested. So is that a batch starts
+  out station by station.
 
 **Waits**
-- At each heartbeat, a replica sends every peer a wait that's at least that of its oldest unserved
-  order, at any station, and of any wait that ended in the last half second. This leaves out a
-  heartbeat at which the leader is replaced. An order is served once it's committed, or is in a
-  proposal that the replica has accepted.
-- A new leader's clock starts when the replica holds three handovers, or accepts its proposal. While
-  it leads, nothing restarts that clock or an order's wait.
+- An order starts to wait once a replica has it and its station's earlier ones. That's proved for an
+  order that comes straight from its station, in turn. For one that comes from another replica, or
+  ahead of its turn, it's only tested.
+- A wait runs until the order is committed, or is in a proposal that the replica has accepted.
+  Nothing restarts it while the leader stays. Under a new leader, waits count from when the replica
+  holds three handovers, or accepts that leader's proposal.
+- At each heartbeat, unless it replaces the leader, a replica reports its longest wait to every
+  peer. That covers every station's running waits, those that ended in the last half second, and any
+  under this leader that passed a ceiling in force.
 - A replica only notes a wait that an order really had, and only under the present leader. A wait
   that's reported in another view, or is left from the last one, doesn't count.
-- A heartbeat's report goes out as it was worked out. Its wait was noted in the last half second,
-  or it's over the limit and older by no more than that limit, or it passed a ceiling in force.
+- A wait that has ended is reported for at most half a second, plus the length of the limit if it's
+  over the limit. Only one that passed a ceiling in force is reported for longer.
 
 **The ceiling**
 - A replica's ceiling is in force unless it holds an uncommitted order that reached it four or more
@@ -189,8 +198,6 @@ These hold whatever a replica is sent, in any order, so long as at most one repl
   an order which only comes inside a block is counted too is only tested. A replica with only a
   timeout has no ceiling.
 - While it's in force, no report or delay lifts the limit above it. A ceiling never raises a limit.
-- Once a wait has passed a ceiling in force, every heartbeat under that leader reports a wait that's
-  at least as long, again leaving out one at which the leader is replaced.
 
 **Deadlines**
 - Given the delays that a run recorded, an order is counted late just if it has none, or one that's
@@ -200,9 +207,9 @@ These hold whatever a replica is sent, in any order, so long as at most one repl
 
 **One liar**
 - Whichever replica lies, reports only convict a leader if two of the others each waited longer than
-  a ceiling in force, or than two of the others call fair. They always convict if all three waited
-  longer than that ceiling, or than any of the three calls fair. A report only speaks for the
-  replica that sent it.
+  a ceiling in force, or than two of the others call fair. A report only speaks for its sender.
+- The liar can't save a leader once a replica holds reports from all three of the others, each with
+  a wait that's over that ceiling, or over the most that any of the three calls fair.
 - A pong only times its sender, and only if it returns the replica's own ping. A ping is answered to
   its sender alone. No one peer's pongs can move a fair turnaround outside what the other two
   peers' give.
@@ -211,16 +218,14 @@ These hold whatever a replica is sent, in any order, so long as at most one repl
 - A replica leaves a leader when it has counted three replicas' accusations, or is shown a
   certificate of them, and never otherwise. A vote counts for its own signer alone.
 
-The proofs believe what they're told of the time and of who sent a message. They don't say that
-anything is ever committed, or that a replica never panics.
-
 ## What's checked as it runs
 - A replica panics if a decision conflicts with its ledger, or if its pool sees time run backward.
 - Each run compares the honest replicas' ledgers, and exits with 1 if they differ.
 
 ## What's only tested
 - That a leader which stalls, favors, forks or crashes is replaced, and that an honest one on a
-  steady network isn't, even if it's framed, unless the ceiling is too low for that network.
+  steady network isn't, even if it's framed. An honest leader can still lose its place if it's
+  farther away than the rest, or if the ceiling is too low for the network.
 - That one stall is enough, however far apart the followers are, if it's longer than any calls fair
   or than a ceiling in force.
 - That every order is committed, despite loss, outages and a ceiling that's too low. Tests also try
