@@ -188,7 +188,7 @@ round of pings and reports, every 100ms. A **handover** tells a new leader which
   peer. That covers every station's running waits, those that ended in the last half second, and any
   under this leader that passed a ceiling in force.
 - A replica only notes a wait that an order really had, and only under the present leader. A wait
-  that's reported in another view, or is left from the last one, doesn't count.
+  that's reported about another leader, or is left from the last one, doesn't count.
 - A wait that has ended is reported for at most half a second, plus the length of the limit if it's
   over the limit. Only one that passed a ceiling in force is reported for longer.
 
@@ -208,12 +208,12 @@ round of pings and reports, every 100ms. A **handover** tells a new leader which
 **One liar**
 - Whichever replica lies, reports only convict a leader if two of the others each waited longer than
   a ceiling in force, or than two of the others call fair. A report only speaks for its sender.
-- The liar can't save a leader once a replica holds reports from all three of the others, each with
-  a wait that's over that ceiling, or over the most that any of the three calls fair.
+- A replica always convicts once it holds reports from all three honest replicas, each with a wait
+  that's over that ceiling, or over the most that any of the three calls fair. That makes one vote.
 - A pong only times its sender, and only if it returns the replica's own ping. A ping is answered to
   its sender alone. No one peer's pongs can move a fair turnaround outside what the other two
   peers' give.
-- An honest replica only accuses a leader on such a conviction, or on two conflicting proposals
+- An honest replica only accuses a leader if reports convict it, or on two conflicting proposals
   that the leader signed. When a report convicts the leader, it decides to accuse at once.
 - A replica leaves a leader when it has counted three replicas' accusations, or is shown a
   certificate of them, and never otherwise. A vote counts for its own signer alone.
