@@ -1125,3 +1125,20 @@ test "a mark that's misspelled or out of place makes a wrong line" with scenario
   expect run_at_site("honest", "order 1s harbor stop urgent\n{lines}\n")
     == CommandResult { exit_code: 2, stderr: "stallwatch: site.txt: {message}\n" }
 }
+
+// Each station's row in the two summaries, without its name.
+fn service_rows(output: Str) -> List<List<Str>> {
+  rows = output.lines().map(line => line.words().list())
+  rows
+    .filter(row => row.size == 5 and Station.from_name(row[0]) is not none)
+    .map(row => copy row[1..])
+}
+
+test "a link that's down and a faulty follower don't stop the pumps" with scenarios {
+  (arguments, link) = each(("frame", "B C"), ("crash --faulty D", "B C"), ("frame", "A B"))
+  result = run_at_site(arguments, "link {link} down from 1s\n")
+  expect result.exit_code == 0 and result.stdout.count(": 0 replacements\n") == 2
+  rows = service_rows(result.stdout)
+  expect rows.map(row => row[1]) == ["111", "102", "99", "102", "111", "102", "99", "102"]
+  expect rows.all(row => row[3].trim_suffix("ms").to_float() is some(worst) and worst <= 1000.0)
+}
