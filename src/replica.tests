@@ -242,6 +242,30 @@ test "three replicas go on, whatever a longer line of leaders left half done" (r
   expect_recovery_after(reigns)
 }
 
+// The liar picks who gets each round of its votes, and otherwise seems as healthy as any replica.
+test "an honest leader's orders are committed with a link down, whoever gets a liar's votes" (
+  prepares_to: [Bool; replica_count],
+  commits_to: [Bool; replica_count],
+) {
+  (one, other) = each((0, 1), (0, 2), (0, 3), (1, 2), (1, 3), (2, 3))
+  view = each(0, 1)
+  liar = leader_of(view + each(1, 2, 3))
+  var bench = Bench.new()
+  if view > 0 { bench.depose(view - 1) }
+  order = bench.order(:harbor, via: (liar + 1) % replica_count)
+  bench.run(1s, post => {
+    if post.involves(one) and post.involves(other) { return false }
+    post.from != liar or match post.message {
+      :prepare(_) => prepares_to[post.to]
+      :commit(_) => commits_to[post.to]
+      :ping(_) | :pong(_) | :report(_, _) => true
+      else => false
+    }
+  })
+
+  expect bench.replicas.all(replica => replica.id() == liar or replica.ledger.orders == [order])
+}
+
 // B and C commit their branch with the leader's help, so they have no use for D's. Unless D shows
 // them the fork, the leader holds the deciding vote from then on, and can be as slow as it likes.
 test "a leader that gives one follower a different chain is exposed and replaced" {
