@@ -30,6 +30,8 @@ These assume that at most one of the four replicas is faulty.
 9. A deadline never changes what the replicas do.
 10. Marking orders as urgent never changes any order's delay, who leads, or the exit code.
 11. A run with no urgent order prints nothing of the mark, and each batch goes station by station.
+12. One link that's down and one faulty follower never stop an honest leader's orders from being
+    committed.
 
 ## Other rules
 The owner has settled the first six.
@@ -64,6 +66,9 @@ The owner has settled the first six.
   arrives in time.
 - A vote's line gives the limit that was in force for that voter. The line under a table only names
   the ceiling if it was in force, and strictly lower than the second-highest fair turnaround.
+- A replica only goes by another's lock, in place of the first-round votes themselves, once some
+  peer has been silent for over half a second. So with a link down and a faulty follower, the first
+  orders may take about 650ms, and later ones up to a heartbeat longer than usual.
 - A new leader's waits start when the follower has sent it three handovers, or has its proposal.
 - A handover is ignored if its lock isn't from an earlier view, since no honest replica sends one.
 - A leader that signs conflicting proposals is voted out, however prompt it is.

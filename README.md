@@ -77,6 +77,10 @@ Lines come in any order, `#` begins a comment, and times and names are written a
 A wrong file is refused with its first wrong line and the reason. A day's readings, 100,000 lines,
 take about 0.2s to read.
 
+**A link that's down doesn't stop an honest leader's orders,** even if a follower is faulty too. The
+replica that hears both ends of the link shows them, at each heartbeat, that three have voted for a
+block. With the default options, the leader stays and no order takes more than a second.
+
 **A link that's down may shelter a faulty leader.** Replicas don't pass on each other's reports or
 single votes, so removing a leader without its help takes three followers that can hear each other.
 With `link B C down from 1s`, only D votes against A in `stall`, and A stays until the link is back.
@@ -231,6 +235,7 @@ round of pings and reports, every 100ms. A **handover** tells a new leader which
 - That every order is committed, despite loss, outages and a ceiling that's too low. Tests also try
   this against an adversary that votes for everything, forks, and loses, delays and replays
   messages, and after leaders that leave their blocks half committed.
+- That an honest leader's orders are committed with any one link down and any one follower faulty.
 - That a liar can't use a low ceiling to hold one station back while the others never pause. The
   liar that's tried helps to vote out each honest leader, and serves the other stations in its turn.
 - That a site's orders are the only ones committed, each with the action and the mark that its file

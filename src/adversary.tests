@@ -31,7 +31,7 @@ fn kind_of(message: Message) -> Int? {
     :orders(_) => 0
     :proposal(_, _) => 1
     :prepare(_) => 2
-    :commit(_) | :decision(_, _) => 3
+    :commit(_, _) | :decision(_, _) => 3
     else => none
   }
 }
@@ -115,7 +115,7 @@ fn Adversary.learn(edit self, block: Block) {
 // It votes for everything, in both rounds.
 fn Adversary.vote(edit self, to: ReplicaId, view: View, block: BlockId) {
   @tell(to, :prepare(@key.sign(Prepare { view, block })))
-  @tell(to, :commit(@key.sign(Commit { view, block })))
+  @tell(to, :commit(@key.sign(Commit { view, block }), none))
 }
 
 // Offers one follower a new branch off a recent block, with whichever handovers suit it.

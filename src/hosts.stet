@@ -120,7 +120,7 @@ fn Host.fork(edit self, victim: Station, input: Input, now: Duration) -> List<En
   main_branch = feed(edit @replica, input, now).filter(envelope => envelope.to != misled)
 
   // If the twin learned what had been committed, it would stop sending its own blocks.
-  if input is :message(_, :commit(_) | :decision(_, _)) { return main_branch }
+  if input is :message(_, :commit(_, _) | :decision(_, _)) { return main_branch }
   main_branch + feed_except(edit twin, victim, input, now).filter(envelope => envelope.to == misled)
 }
 
@@ -129,7 +129,7 @@ fn Host.frame(edit self, input: Input, now: Duration) -> List<Envelope> {
   for envelope in feed(edit @replica, input, now) {
     to = envelope.to
     match envelope.message {
-      :prepare(_) | :commit(_) => {}
+      :prepare(_) | :commit(_, _) => {}
       :report(view, report) => {
         longest = report.longest.map(wait => Wait { ..wait, length: invented_time })
         envelopes.push(Envelope {

@@ -41,7 +41,7 @@ pub type Message =
   | orders(List<Order>)
   | proposal(Signed<Proposal>, List<Block>)
   | prepare(Signed<Prepare>)
-  | commit(Signed<Commit>)
+  | commit(Signed<Commit>, Certificate<Prepare>?)  // A repeated one comes with the signer's lock.
   | decision(Certificate<Commit>, List<Block>)
   | ping(Signed<Ping>)
   | pong(Signed<Ping>)

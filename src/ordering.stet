@@ -60,11 +60,17 @@ fn Replica.on_prepare(edit self, vote: Signed<Prepare>) {
   if not @is_open(view, block) { return }
   edit ballots = @term.ballots.get_or_insert(block.height, Ballots {})
   ballots.prepares.add(vote)
-  prepared = ballots.prepares.certificate(vote.statement) else return
+  if ballots.prepares.certificate(vote.statement) is some(prepared) { @on_prepared(prepared) }
+}
+
+fn Replica.on_prepared(edit self, prepared: Certificate<Prepare>) {
+  Prepare { view, block } = prepared.statement
+  if not @is_open(view, block) { return }
+  edit ballots = @term.ballots.get_or_insert(block.height, Ballots {})
   has_voted = ballots.commits.signers_of(Commit { view, block })[@key.owner]
   if has_voted or not @tree.has(block) { return }
   own = @voter.commit(prepared)
-  @broadcast(:commit(own))
+  @broadcast(:commit(own, none))
   @on_commit(own)
 }
 

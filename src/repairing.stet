@@ -2,6 +2,9 @@
 // just those at each heartbeat, and a peer that can't follow them asks for the blocks.
 part of replica
 
+// After this long without a message from a peer, the link to it may be down.
+const longest_silence = 500ms
+
 fn Replica.repeat(edit self) {
   @has_asked = [false; replica_count]
   @broadcast(:known(@pool.counts()))
@@ -14,8 +17,19 @@ fn Replica.repeat(edit self) {
   }
 
   if @voter.lock is some(lock) and @is_open(lock.statement.view, lock.statement.block) {
-    @broadcast(:commit(@voter.commit(lock)))
+    @broadcast(:commit(@voter.commit(lock), lock))
   }
+}
+
+// With a link down and a liar holding back its votes, only the replica that hears both ends of the
+// link sees a quorum prepare a block. The two ends have to go by its lock, or they'd never vote to
+// commit. A replica that hears every peer gets the votes for itself.
+fn Replica.has_silent_peer(self) -> Bool {
+  for peer, heard_at in @last_heard {
+    if peer != @id() and @now - heard_at > longest_silence { return true }
+  }
+
+  false
 }
 
 // The latest statements that name a block, with what a peer at a height lacks, if one is given.

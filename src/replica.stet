@@ -13,7 +13,7 @@ import ./orders { Counts, Order, count_from, no_orders, per_station, station_cou
 import ./pool { Arrival, Pool }
 import ./receipts { Receipt, Receipts }
 import ./signatures { Certificate, Signed, Signers, SigningKey, Tally }
-import ./thresholds { has_honest_witnesses }
+import ./thresholds { PerReplica, has_honest_witnesses }
 import ./urgency { urgent_first }
 import ./voter { Voter, is_fork, starting_point }
 import ./waiting { Watch }
@@ -36,6 +36,7 @@ pub type Replica {
   monitor: Monitor,
   term: Term = Term { watched_since: 0s },
   next_heartbeat: Duration = 0s,
+  last_heard: PerReplica = [0s; replica_count],
   // For blocks, since the last heartbeat.
   has_asked: [Bool; replica_count] = [false; replica_count],
   pub readonly charges: List<Charge> = [],
@@ -187,13 +188,17 @@ pub fn Replica.receive(
   claim @now == now
 
   @now = now
+  @last_heard[from] = now
   match message {
     :orders(orders) => @share(orders)
     :proposal(proposal, blocks) => if @obtain(from, proposal.statement.block, blocks) {
       @on_proposal(proposal)
     }
     :prepare(vote) => @on_prepare(vote)
-    :commit(vote) => @on_commit(vote)
+    :commit(vote, lock) => {
+      if lock is some(prepared) and @has_silent_peer() { @on_prepared(prepared) }
+      @on_commit(vote)
+    }
     :decision(decision, blocks) => if @obtain(from, decision.statement.block, blocks) {
       @on_decision(decision)
     }

@@ -44,7 +44,7 @@ test "the votes for a block are forgotten once it's committed, even along with a
   var bench = Bench.new()
   for _ in 0..3 {
     bench.order(:harbor, via: 0)
-    bench.run(10ms, post => post.message is not :commit(_))
+    bench.run(10ms, post => post.message is not :commit(_, _))
   }
 
   expect bench.replicas.all(replica => replica.term.ballots.size == 3)
@@ -120,14 +120,14 @@ test "one replica's accusations and invented timings remove nobody" {
 test "an order that only one replica committed keeps its position under the next leader" {
   var bench = Bench.new()
   first = bench.order(:harbor, via: 0)
-  bench.run(10ms, post => post.to == 3 or post.message is not (:commit(_) | :decision(_, _)))
+  bench.run(10ms, post => post.to == 3 or post.message is not (:commit(_, _) | :decision(_, _)))
   expect bench.committed(3) == [first] and bench.committed(1).is_empty()
 
   // The others never hear of that commit. A leader that started afresh would put intake first.
   second = bench.order(:intake, via: 1)
   bench.run(1s, post => match post.message {
     :proposal(_, _) => post.from != 0
-    :commit(vote) => vote.statement.view > 0
+    :commit(vote, _) => vote.statement.view > 0
     :decision(_, _) => false
     else => true
   })
@@ -200,7 +200,7 @@ fn Reign.delivers(self, post: Post) -> Bool {
   not post.involves(@absent) and match (@reach, post.message) {
     (:proposed, :prepare(_)) => false
     (:locked_by(id), :prepare(_)) => post.to == id
-    (:committed_by(id), :commit(_) | :decision(_, _)) => post.to == id
+    (:committed_by(id), :commit(_, _) | :decision(_, _)) => post.to == id
     else => true
   }
 }
@@ -257,7 +257,7 @@ test "an honest leader's orders are committed with a link down, whoever gets a l
     if post.involves(one) and post.involves(other) { return false }
     post.from != liar or match post.message {
       :prepare(_) => prepares_to[post.to]
-      :commit(_) => commits_to[post.to]
+      :commit(_, _) => commits_to[post.to]
       :ping(_) | :pong(_) | :report(_, _) => true
       else => false
     }
