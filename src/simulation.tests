@@ -427,6 +427,60 @@ test "a site's orders are the only ones, and each is committed once, as it was i
   }
 }
 
+// The last order is held for a moment, and a cut may keep a vote from arriving until much later.
+fn late_scenario(orders: Orders, hold: Millis, cut: (ReplicaId, Tenths)) -> Scenario {
+  last = orders.map(order => order.0).max() else panic("there's an order")
+  stop = last * 100ms
+  outage = Outage { replica: cut.0, from: stop + 300ms, until: stop + 300ms + cut.1 * 4s }
+  Scenario {
+    policy: each(Policy.measured, :capped(30ms), :fixed(100ms)),
+    fault: Fault { replica: 0, misconduct: :stall(50ms + hold * 1ms), from: stop },
+    conditions: Conditions { delay: each(5ms, 100ms), outages: [outage] },
+    length: stop,
+    listed_orders: orders.map(((at, station, action)) => {
+      ListedOrder { at: at * 100ms, station, action }
+    }),
+  }
+}
+
+// This asks the replicas themselves, in a cluster that's left running.
+test "a run has every vote and replacement up to a minute after the stations stop, and no more" (
+  orders: Orders,
+  hold: Millis,
+  cut: (ReplicaId, Tenths),
+) {
+  scenario = late_scenario(orders, hold, cut)
+  var world = World.new(scenario)
+  world.run_until(scenario.length + 60s)
+  honest = world.hosts[1..].map(host => host.replica)
+
+  history = run(scenario)
+  expect honest.map(replica => Int(replica.view())).max() == history.replacements.size
+  for replica in honest {
+    expect history.charges.filter(((id, _)) => id == replica.id()).map(((_, charge)) => charge)
+      == replica.charges
+  }
+}
+
+test "the delays and the last reports are those from when every honest replica had every order" (
+  orders: Orders,
+  hold: Millis,
+  cut: (ReplicaId, Tenths),
+) {
+  scenario = late_scenario(orders, hold, cut)
+  var world = World.new(scenario)
+  world.run_until(scenario.length)
+  while world.hosts[1..].any(host => host.replica.ledger.orders.size < orders.size) {
+    next = world.next_event() else panic("each replica's next tick is always queued")
+    if next.at > scenario.length + 60s { break }
+    world.handle(next.event, next.at)
+  }
+
+  history = run(scenario)
+  expect history.service == world.history.service
+  expect history.last_measurements == world.history.last_measurements
+}
+
 test "the stations stop at the duration or the last order, whichever is later" {
   (length, at) = each((70s, 1s), (1s, 70s))
   outages = List.filled_by(2, id => Outage { replica: id, from: 0s, until: 129s })
