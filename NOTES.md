@@ -32,6 +32,7 @@ These assume that at most one of the four replicas is faulty.
 11. A run with no urgent order prints nothing of the mark, and each batch goes station by station.
 12. One link that's down and one faulty follower never stop an honest leader's orders from being
     committed.
+13. A leader is only said to lead to the end if it would still lead 60s after the stations stop.
 
 ## Other rules
 The owner has settled the first six.
@@ -77,10 +78,12 @@ The owner has settled the first six.
 - Stations are honest. Each hands its orders to two replicas, and `--loss` and `--cut` only affect
   the links between replicas.
 - An order's printed delay runs from its issue until the first honest replica commits it.
-- A run ends when the stations have stopped and every honest replica has every order, or else 60s
-  after they stop. Orders that are left uncommitted are reported, and only change the exit code if
-  their station has a deadline. On a very slow network, the four leaders that a low ceiling costs
-  can use up those 60s, as in `honest --delay 4s --ceiling 1ms`.
+- A run ends 60s after the stations stop, and every vote and replacement until then counts. Orders
+  that are left uncommitted are reported, and only change the exit code if their station has a
+  deadline. On a very slow network, the four leaders that a low ceiling costs can use up those 60s,
+  as in `honest --delay 4s --ceiling 1ms`.
+- The table of reports "at the end" is from when the stations have stopped and every honest replica
+  has every order, or else from the run's end. So a vote that's printed above it may be later.
 - A faulty replica follows the rules until `--from`, and whenever its fault doesn't fit its role,
   as with a staller that no longer leads. Options that a scenario has no use for are ignored.
 - A site's file applies to both runs. Before a pair's first `link` entry, `--delay` holds for it.

@@ -34,6 +34,7 @@ has only a 1s timeout, where nobody is replaced and orders take over 900ms.
       The limit is the second-highest fair turnaround: 48.6ms.
       The turnaround is the second-lowest wait: 97.3ms.
 
+A run goes on for 60s after the stations stop, so that a leader is judged for the last order too.
 A seed repeats a run exactly, and a simulated hour takes about 12 seconds. The exit code is 2 for a
 wrong option or site file, 3 if output was lost, and 1 if honest replicas disagreed, which would be
 a bug. Otherwise it's 4 if an order missed its deadline with measured limits.
@@ -238,6 +239,7 @@ round of pings and reports, every 100ms. A **handover** tells a new leader which
 - That an honest leader's orders are committed with any one link down and any one follower faulty.
 - That a liar can't use a low ceiling to hold one station back while the others never pause. The
   liar that's tried helps to vote out each honest leader, and serves the other stations in its turn.
+- That a run counts every vote and replacement up to 60s after the stations stop.
 - That a site's orders are the only ones committed, each with the action and the mark that its file
   gave.
 - That marking orders as urgent changes no delay, vote or leader, and so no exit code.

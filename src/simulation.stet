@@ -9,7 +9,7 @@ import ./orders { Action, Issuer, Order, Station }
 import ./signatures { issue_key }
 import ./thresholds { batch_interval }
 
-// After the stations stop, the replicas have this long to commit what's left.
+// After the stations stop, the replicas have this long to commit what's left, and to finish voting.
 pub const grace_period = 60s
 
 pub type Span = Duration where it >= 0s, "can't be negative"
@@ -55,9 +55,9 @@ type World {
 pub fn run(scenario: Scenario) -> History {
   var world = World.new(scenario)
   stop = max(scenario.length, world.agenda.last()?.at else 0s)
-  while world.next_event() is some(next) {
-    if next.at > stop and world.is_settled() { break }
-    if next.at > stop + grace_period { break }
+  while world.next_event() is some(next) and next.at <= stop + grace_period {
+    // The run goes on, since a leader may yet be judged for the orders that have been committed.
+    if next.at > stop and world.is_settled() { world.history.note_settled() }
     world.handle(next.event, next.at)
   }
 
