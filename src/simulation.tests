@@ -213,44 +213,46 @@ test "a follower can't frame the leader, though a distant replica is over the ce
   expect_complete(history, faulty: 3)
 }
 
-fn each_link() -> (ReplicaId, ReplicaId) { each((0, 1), (0, 2), (0, 3), (1, 2), (1, 3), (2, 3)) }
-
+type Link = (ReplicaId, ReplicaId) where it.0 != it.1
+type Follower = Int where 1 <= it < replica_count
 type Onset = Int where 0 <= it <= 1000  // In milliseconds.
 
-test "with any link down and any follower faulty, the leader stays and no order takes a second" (
-  seed: u32,
-  link_fails: Onset,
-  follower_fails: Onset,
-) {
-  (one, other) = each_link()
-  liar: ReplicaId = each(1, 2, 3)
-  links: List<LinkEntry> = [LinkEntry { one, other, state: :down, from: link_fails * 1ms }]
-  history = run(Scenario {
-    policy: each(Policy.measured, :fixed(1s)),
-    fault: Fault {
-      replica: liar,
-      misconduct: each(Misconduct.crash, :frame),
-      from: follower_fails * 1ms,
-    },
-    conditions: Conditions { links },
-    length: 2s,
-    seed,
-  })
-
-  expect_complete(history, faulty: liar)
+fn expect_prompt_despite(link: Link, down_from: Duration, fault: Fault, seed: Int) {
+  links: List<LinkEntry> = [LinkEntry { one: link.0, other: link.1, state: :down, from: down_from }]
+  policy = each(Policy.measured, :fixed(1s))
+  history = run(Scenario { policy, fault, conditions: Conditions { links }, length: 2s, seed })
+  expect_complete(history, faulty: fault.replica)
   expect history.replacements.is_empty()
   expect Station.all.all(station => slowest(history, station) <= 1s)
+}
+
+test "with any link down and any follower faulty, the leader stays and no order takes a second" {
+  link: Link = each((0, 1), (0, 2), (0, 3), (1, 2), (1, 3), (2, 3))
+  fault = Fault { replica: each(1, 2, 3), misconduct: each(Misconduct.crash, :frame), from: 500ms }
+  expect_prompt_despite(link, down_from: each(0s, 1s), fault, seed: 1)
+}
+
+test "that holds whenever the link and the follower fail" (
+  seed: u32,
+  link: Link,
+  link_fails: Onset,
+  liar: Follower,
+  liar_fails: Onset,
+) {
+  misconduct = each(Misconduct.crash, :frame)
+  fault = Fault { replica: liar, misconduct, from: liar_fails * 1ms }
+  expect_prompt_despite(link, down_from: link_fails * 1ms, fault, seed)
 }
 
 // The timeout is long, so that these networks don't cost the leader its place.
 test "a down link and a faulty follower don't stop the pumps on a slow or lossy network either" (
   seed: u32,
+  link: Link,
+  liar: Follower,
   distances: [Millis; replica_count],
   loss: Loss,
 ) {
-  (one, other) = each_link()
-  liar: ReplicaId = each(1, 2, 3)
-  links: List<LinkEntry> = [LinkEntry { one, other, state: :down, from: 300ms }]
+  links: List<LinkEntry> = [LinkEntry { one: link.0, other: link.1, state: :down, from: 300ms }]
   conditions = Conditions { links, extra_delays: per_replica(id => distances[id] * 1ms), loss }
   scenario = scenario_with(each(Misconduct.crash, :frame), seed, liar)
   expect_complete(run(Scenario { ..scenario, conditions, policy: :fixed(1h) }), faulty: liar)
