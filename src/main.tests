@@ -1336,3 +1336,25 @@ test "a framer's last lie is shown, and the leader still stays" with scenarios {
 
   expect run_at_site("frame --jitter 0 --log", site) == CommandResult { stdout }
 }
+
+const second_site = "stallwatch: --site can only be given once (see --help)\n"
+
+fn run_with_two_files(arguments: Str) -> CommandResult {
+  var result = CommandResult {}
+  scenarios.run(main, autostart: false, () => {
+    write_file("deadlines.txt", "deadline hilltop 1ms\n")
+    write_file("links.txt", "link A C 40ms\n")
+    result = run_command(arguments)
+  })
+
+  result
+}
+
+test "a second site is refused, even the same one" with scenarios {
+  arguments = each(
+    "stall --site deadlines.txt --site links.txt",
+    "honest --site=links.txt --log --site links.txt",
+  )
+
+  expect run_with_two_files(arguments) == CommandResult { exit_code: 2, stderr: second_site }
+}
