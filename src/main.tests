@@ -1358,3 +1358,27 @@ test "a second site is refused, even the same one" with scenarios {
 
   expect run_with_two_files(arguments) == CommandResult { exit_code: 2, stderr: second_site }
 }
+
+type SiteOption { file: Int where 0 <= it <= 2, is_joined: Bool, is_before_command: Bool }
+type SiteOptions = List<SiteOption> where it.size <= 4
+
+test "no site that's named is ever ignored" (sites: SiteOptions) with scenarios {
+  var arguments = "honest --duration 1s"
+  for site in sites {
+    name = ["deadlines.txt", "links.txt", "nowhere.txt"][site.file]
+    option = if site.is_joined { "--site={name}" } else { "--site {name}" }
+    arguments = if site.is_before_command { "{option} {arguments}" } else { "{arguments} {option}" }
+  }
+
+  result = run_with_two_files(arguments)
+  match sites {
+    [] => expect result.exit_code == 0
+    [site] => expect result.exit_code == [4, 0, 2][site.file]
+    else => expect result == CommandResult { exit_code: 2, stderr: second_site }
+  }
+}
+
+test "other options still repeat: the last value wins, and distances add up" with scenarios {
+  expect output_of("stall --seed 7 --seed 2 --far C 5ms --far C 15ms")
+    == output_of("stall --seed 2 --far C 20ms")
+}
