@@ -75,8 +75,8 @@ With that in rooms.txt, `out/stallwatch stall --site rooms.txt` ends like this.
   worst five are shown.
 
 Lines come in any order, `#` begins a comment, and times and names are written as in the options.
-A wrong file is refused with its first wrong line and the reason. A day's readings, 100,000 lines,
-take about 0.2s to read.
+A wrong file is refused with its first wrong line and the reason, and a second `--site` is refused
+as a wrong option. A day's readings, 100,000 lines, take about 0.2s to read.
 
 **A link that's down doesn't stop an honest leader's orders,** even if a follower is faulty too. The
 replica that hears both ends of the link shows them, at each heartbeat, that three have voted for a

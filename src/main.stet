@@ -138,8 +138,18 @@ fn compare(options: Options, site: Site) -> Comparison {
   Comparison { output, has_late_order: is_any_late(measured, site.deadlines) }
 }
 
+// std/cli keeps only an option's last value, and if --site were a List, --help would say that it
+// can be repeated. Once the options have been read, no other argument can be spelled like this.
+fn has_second_site() -> Bool {
+  Env.args().count(argument => argument == "--site" or argument.starts_with("--site=")) > 1
+}
+
 fn main() -> u8 {
   options = cli.read<Options>("stallwatch") catch e { return cli.report(e) }
+  if has_second_site() {
+    return cli.report(cli.invalid("stallwatch", "--site can only be given once"))
+  }
+
   var site = Site {}
   if options.site is some(file) {
     site = parse_site(io.reader(file.path()).read_all()) catch e {
