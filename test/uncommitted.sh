@@ -9,3 +9,10 @@ expect_linear 20 honest --delay 300ms --timeout 100ms --order-interval 2s
 grep -qF uncommitted out
 expect_linear 24 honest --delay 1s --order-interval 2s
 grep -qF uncommitted out
+
+# The same with no jitter, and with a faulty replica and loss.
+expect_linear 8 honest --delay 200ms --timeout 1ms --jitter 0 --order-interval 1s
+expect_linear 12 stall --hold 24h --delay 300ms --timeout 10ms --loss 5 --order-interval 1s
+
+# One leader goes on proposing with no quorum, and a follower keeps asking for the blocks it missed.
+expect_linear 4 crash --loss 10 --cut C 5s 24h
