@@ -7,6 +7,7 @@ import ./cluster { ReplicaId, View, leader_of, replica_count }
 import ./messages { Accusation, Commit, Handover, Message, Prepare, Proposal }
 import ./monitor { Report, Wait }
 import ./orders { Order, Station }
+import ./samples { trail_of }
 import ./signatures { Signed, SigningKey, issue_key }
 
 pub type Adversary {
@@ -83,7 +84,7 @@ fn Adversary.tell(edit self, to: ReplicaId, message: Message) {
 fn Adversary.overhear(edit self, message: Message, from: ReplicaId) {
   match message {
     :proposal(proposal, blocks) => {
-      for block in blocks { @learn(block) }
+      for block in blocks.list() { @learn(block) }
       @vote(from, proposal.statement.view, proposal.statement.block)
     }
     :prepare(vote) => @vote(from, vote.statement.view, vote.statement.block)
@@ -98,7 +99,7 @@ fn Adversary.overhear(edit self, message: Message, from: ReplicaId) {
       }
 
       if handover.statement.view == @view { @handovers.push_unique(handover) }
-      @tell(from, :handover(@empty_handover(), []))
+      @tell(from, :handover(@empty_handover(), trail_of([])))
     }
     else => {}
   }

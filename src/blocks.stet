@@ -5,6 +5,7 @@ import ./chains { leads_to, orders_in, passes_through }
 import ./orders {
   Counts, Order, count_from, is_in_sequence, no_orders, station_count, stays_in_sequence,
 }
+import ./trails { Trail }
 
 pub data BlockId { height: Size, digest: [u8; 32] }
 
@@ -87,42 +88,35 @@ fn counts_after(before: Counts, orders: [Order]) -> Counts? {
 
 // `parent` and `jump` are indexes in the tree. The jumps reach further and further back, as in a
 // skew-binary list, so finding an ancestor takes a logarithmic number of steps.
-type Node {
-  block: Block,
-  counts: Counts,
-  parent: Size,
-  jump: Size,
-  lineage: ProofOnly<List<Block>>,
-}
-  claim leads_to(@lineage, @block.id)
-  claim @lineage.size == 0 or @lineage[@lineage.size - 1] == @block
-  claim every block in @lineage { not block.orders.is_empty() }
-  claim is_in_sequence(orders_in(@lineage))
+type Node { id: BlockId, counts: Counts, parent: Size, jump: Size, trail: Trail<Block> }
+  claim leads_to(@trail.items(), @id)
+  claim every block in @trail.items() { not block.orders.is_empty() }
+  claim is_in_sequence(orders_in(@trail.items()))
   claim every station in 0..station_count {
-    @counts[station] == count_from(station, orders_in(@lineage))
+    @counts[station] == count_from(station, orders_in(@trail.items()))
   }
 
 // The valid blocks that one replica holds, committed or not. It has every ancestor of each.
 pub type BlockTree { nodes: List<Node>, indexes: Map<BlockId, Size> }
   // Every link leads back toward genesis, which is first.
-  claim @nodes.size > 0 and @nodes[0].block.id == genesis and @nodes[0].jump == 0
+  claim @nodes.size > 0 and @nodes[0].id == genesis and @nodes[0].jump == 0
   claim every at in 1..@nodes.size { @nodes[at].parent < at and @nodes[at].jump < at }
   // Both links stay on the node's own chain.
   claim every at in 1..@nodes.size {
     node = @nodes[at]
-    node.lineage == @nodes[node.parent].lineage + [node.block]
-      and @nodes[node.jump].lineage.is_prefix_of(@nodes[node.parent].lineage)
+    node.trail.size == @nodes[node.parent].trail.size + 1
+      and @nodes[node.parent].trail.items().is_prefix_of(node.trail.items())
+      and @nodes[node.jump].trail.items().is_prefix_of(@nodes[node.parent].trail.items())
   }
   // The index has each node's id, and no others.
-  claim every at, node in @nodes { @indexes.get(node.block.id) == at }
-  claim every id, at in @indexes { at < @nodes.size and @nodes[at].block.id == id }
+  claim every at, node in @nodes { @indexes.get(node.id) == at }
+  claim every id, at in @indexes { at < @nodes.size and @nodes[at].id == id }
 
 pub fn BlockTree.new() -> BlockTree {
   claim result.holds(genesis, [])
 
-  block = Block { id: genesis, parent: genesis, orders: Frozen.of([]) }
   BlockTree {
-    nodes: [Node { block, counts: no_orders, parent: 0, jump: 0, lineage: proof_only([]) }],
+    nodes: [Node { id: genesis, counts: no_orders, parent: 0, jump: 0, trail: Trail.new() }],
     indexes: Map.of_pairs([(genesis, 0)]),
   }
 }
@@ -134,7 +128,7 @@ pub spec fn BlockTree.lineage(self, id: BlockId) -> [Block] {
   claim if @has(id) { leads_to(result, id) and is_in_sequence(orders_in(result)) }
   claim every block in result { not block.orders.is_empty() }
 
-  if @indexes.get(id) is some(at) { @nodes[at].lineage } else { [] }
+  if @indexes.get(id) is some(at) { @nodes[at].trail.items() } else { [] }
 }
 
 pub spec fn BlockTree.holds(self, id: BlockId, chain: [Block]) -> Bool {
@@ -149,7 +143,7 @@ pub proof fn BlockTree.shares_ancestors(self, id: BlockId, ancestor: BlockId) {
   claim @holds(ancestor, @lineage(id)[..ancestor.height])
 
   if id != ancestor and @indexes.get(id) is some(at) {
-    @shares_ancestors(@nodes[@nodes[at].parent].block.id, ancestor)
+    @shares_ancestors(@nodes[@nodes[at].parent].id, ancestor)
   }
 }
 
@@ -175,17 +169,18 @@ pub fn BlockTree.add(edit self, block: Block) -> Bool {
   if @has(block.id) or block.orders.is_empty() { return false }
   parent = @indexes.get(block.parent) else return false
   counts = counts_after(@nodes[parent].counts, block.orders.value) else return false
-  proof stays_in_sequence(orders_in(@nodes[parent].lineage), block.orders.value)
-  prove orders_in(@nodes[parent].lineage + [block])
-    == orders_in(@nodes[parent].lineage) + block.orders.value
+  proof stays_in_sequence(orders_in(@nodes[parent].trail.items()), block.orders.value)
+  prove orders_in(@nodes[parent].trail.items() + [block])
+    == orders_in(@nodes[parent].trail.items()) + block.orders.value
 
   near = @nodes[parent].jump
   far = @nodes[near].jump
   are_equal_jumps = @height_at(parent) - @height_at(near) == @height_at(near) - @height_at(far)
   jump = if are_equal_jumps { far } else { parent }
-  node = Node { block, counts, parent, jump, lineage: proof_only(@nodes[parent].lineage + [block]) }
+  var trail = @nodes[parent].trail
+  trail.push(block)
   @indexes[block.id] = @nodes.size
-  @nodes.push(node)
+  @nodes.push(Node { id: block.id, counts, parent, jump, trail })
   true
 }
 
@@ -204,7 +199,7 @@ pub fn BlockTree.extends(self, id: BlockId, ancestor: BlockId) -> Bool {
 
   var at = @index_of(id)
   while @height_at(at) > ancestor.height {
-    invariant at < @nodes.size and @nodes[at].lineage.is_prefix_of(@lineage(id))
+    invariant at < @nodes.size and @nodes[at].trail.items().is_prefix_of(@lineage(id))
     invariant @height_at(at) >= min(ancestor.height, id.height)
     decreases at
 
@@ -212,7 +207,7 @@ pub fn BlockTree.extends(self, id: BlockId, ancestor: BlockId) -> Bool {
     at = if @height_at(node.jump) >= ancestor.height { node.jump } else { node.parent }
   }
 
-  @nodes[at].block.id == ancestor
+  @nodes[at].id == ancestor
 }
 
 // The height of the last block that two chains have in common.
@@ -221,39 +216,37 @@ pub fn BlockTree.fork_height(self, one: BlockId, other: BlockId) -> Size {
   claim @lineage(one)[..result] == @lineage(other)[..result]
 
   var at = @index_of(one)
-  while not @extends(other, @nodes[at].block.id) {
-    invariant at < @nodes.size and @nodes[at].lineage.is_prefix_of(@lineage(one))
+  while not @extends(other, @nodes[at].id) {
+    invariant at < @nodes.size and @nodes[at].trail.items().is_prefix_of(@lineage(one))
     decreases at
 
-    at = @nodes[at].parent
+    node = @nodes[at]
+    at = if @extends(other, @nodes[node.jump].id) { node.parent } else { node.jump }
   }
 
-  proof @shares_ancestors(other, @nodes[at].block.id)
+  proof @shares_ancestors(other, @nodes[at].id)
 
   @height_at(at)
 }
 
 // The blocks that lead to `id` and are higher than `above`, oldest first.
-pub fn BlockTree.chain(self, id: BlockId, above: Size) -> List<Block> {
-  claim @has(id) and result == @lineage(id)[min(above, id.height)..]
+pub fn BlockTree.chain(self, id: BlockId, above: Size) -> Trail<Block> {
+  claim @has(id) and result.items() == @lineage(id)[min(above, id.height)..]
 
-  var blocks = List<Block>(), at = @index_of(id)
-  while @height_at(at) > above {
-    invariant at < @nodes.size and @nodes[at].lineage.is_prefix_of(@lineage(id))
-    invariant @height_at(at) >= min(above, id.height)
-    invariant blocks.size == id.height - @height_at(at)
-    invariant every back in 0..blocks.size { blocks[back] == @lineage(id)[id.height - 1 - back] }
+  @nodes[@index_of(id)].trail.last_items(max(id.height - above, 0))
+}
 
-    blocks.push(@nodes[at].block)
-    at = @nodes[at].parent
-  }
-
-  blocks.reverse()
-  blocks
+// The end of a chain that isn't here yet, oldest first. The tree has every ancestor of a block that
+// it has, so there's no need to look further back.
+pub fn BlockTree.missing_from(self, chain: Trail<Block>) -> List<Block> {
+  var missing = List<Block>(), rest = chain
+  while rest.pop() is some(block) and not @has(block.id) { missing.push(block) }
+  missing.reverse()
+  missing
 }
 
 fn BlockTree.index_of(self, id: BlockId) -> Size {
   @indexes.get(id) else panic("callers only ask about blocks that the tree has")
 }
 
-fn BlockTree.height_at(self, index: Size) -> Size { @nodes[index].block.id.height }
+fn BlockTree.height_at(self, index: Size) -> Size { @nodes[index].id.height }

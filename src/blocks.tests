@@ -15,8 +15,8 @@ test "a block needs its parent, and orders that are in sequence" {
   expect not tree.add(Block.new(first.id, [start]))
   expect tree.add(second)
   expect tree.counts(second.id) == [2, 0, 0, 0]
-  expect tree.chain(second.id, above: 0).map(block => block.id) == [first.id, second.id]
-  expect tree.chain(second.id, above: 2).is_empty()
+  expect tree.chain(second.id, above: 0).list().map(block => block.id) == [first.id, second.id]
+  expect tree.chain(second.id, above: 2).size == 0
 }
 
 test "the same orders in other positions make another block" {
@@ -59,6 +59,26 @@ test "a block extends just those whose orders it starts with" (seed: u32) {
   for (id, _, orders) in branches {
     for (other, _, other_orders) in branches {
       expect tree.extends(id, other) == (orders.first_items(other_orders.size) == other_orders)
+
+      // Each block has one order, so the height of a fork is the number that two branches share.
+      shared = tree.fork_height(id, other)
+      expect orders[..shared] == other_orders[..shared]
+      expect id == other or orders.get(shared) != other_orders.get(shared)
     }
   }
+}
+
+test "the blocks that are missing from a chain are those after the last that the tree has" {
+  var issuer = Issuer.new(), full = BlockTree.new(), tip = genesis
+  for _ in 0..4 {
+    block = Block.new(tip, [issuer.issue(:intake)])
+    expect full.add(block)
+    tip = block.id
+  }
+
+  blocks = full.chain(tip, above: 0).list()
+  (held, above) = (each(0..=4), each(0..=4))
+  var tree = BlockTree.new()
+  for block in blocks[..held] { expect tree.add(block) }
+  expect tree.missing_from(full.chain(tip, above)) == blocks[max(held, above)..]
 }

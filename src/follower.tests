@@ -5,7 +5,7 @@ import ./messages { Accusation, Commit, Envelope, Message, Ping, Prepare }
 import ./monitor { Report, Wait }
 import ./orders { Issuer, Order, Station }
 import ./replica { Replica }
-import ./samples { certify, handover, proposal }
+import ./samples { certify, handover, proposal, trail_of }
 import ./signatures { issue_key }
 import ./thresholds { unknown }
 
@@ -45,7 +45,7 @@ fn Follower.commit(edit self, orders: [Order], at: Duration) {
     blocks.push(block)
   }
 
-  @hear(2, :decision(certify(Commit { view: 0, block: tip }), blocks), at)
+  @hear(2, :decision(certify(Commit { view: 0, block: tip }), trail_of(blocks)), at)
 }
 
 // What it sends the others at a heartbeat.
@@ -68,8 +68,12 @@ test "proposals for other stations don't restart a neglected order's wait" {
   for step in 1..=60 {
     block = Block.new(tip, [follower.order(:intake, step * 10ms)])
     tip = block.id
-    follower.hear(0, :proposal(proposal(0, tip), [block]), step * 10ms + 1ms)
-    follower.hear(0, :decision(certify(Commit { view: 0, block: tip }), []), step * 10ms + 2ms)
+    follower.hear(0, :proposal(proposal(0, tip), trail_of([block])), step * 10ms + 1ms)
+    follower.hear(
+      0,
+      :decision(certify(Commit { view: 0, block: tip }), trail_of([])),
+      step * 10ms + 2ms,
+    )
   }
 
   expect follower.replica.ledger.orders.size == 60
@@ -81,8 +85,8 @@ test "a wait that ends between heartbeats is reported at its full length" {
   order = follower.order(:harbor, 10ms)
   block = Block.new(genesis, [order])
   service = each(
-    Message.proposal(proposal(0, block.id), [block]),
-    Message.decision(certify(Commit { view: 0, block: block.id }), [block]),
+    Message.proposal(proposal(0, block.id), trail_of([block])),
+    Message.decision(certify(Commit { view: 0, block: block.id }), trail_of([block])),
   )
 
   follower.hear(0, service, 95ms)
@@ -143,12 +147,12 @@ test "a new leader's clock starts at the third handover, and a late one doesn't 
   var follower = Follower {}
   order = follower.order(:harbor, 0ms)
   follower.enter(1, 10ms)
-  follower.hear(0, :handover(handover(0, 1), []), 20ms)
-  follower.hear(0, :handover(handover(0, 1), []), 30ms)
-  follower.hear(2, :handover(handover(2, 2), []), 40ms)
+  follower.hear(0, :handover(handover(0, 1), trail_of([])), 20ms)
+  follower.hear(0, :handover(handover(0, 1), trail_of([])), 30ms)
+  follower.hear(2, :handover(handover(2, 2), trail_of([])), 40ms)
   expect follower.report(100ms).longest is none
-  follower.hear(2, :handover(handover(2, 1), []), 120ms)
-  follower.hear(1, :handover(handover(1, 1), []), 190ms)
+  follower.hear(2, :handover(handover(2, 1), trail_of([])), 120ms)
+  follower.hear(1, :handover(handover(1, 1), trail_of([])), 190ms)
   expect follower.report(200ms).longest == Wait { order, length: 80ms }
 }
 
@@ -157,8 +161,11 @@ test "a new leader's clock starts at its proposal, if that comes before the hand
   order = follower.order(:harbor, 0ms)
   follower.enter(1, 10ms)
   basis = [handover(0, 1), handover(1, 1), handover(2, 1)]
-  follower.hear(1, :proposal(proposal(1, genesis, basis), []), 30ms)
-  for late in basis { follower.hear(late.signer, :handover(late, []), 90ms) }
+  follower.hear(1, :proposal(proposal(1, genesis, basis), trail_of([])), 30ms)
+  for late in basis {
+    follower.hear(late.signer, :handover(late, trail_of([])), 90ms)
+  }
+
   expect follower.report(100ms).longest == Wait { order, length: 70ms }
 }
 
@@ -167,13 +174,13 @@ test "the clock starts just as the new leader is sent the three handovers" {
   basis = [handover(3, 1), handover(0, 1), handover(2, 1)]
   entering = follower.enter(1, 10ms)
   expect receivers(entering, :replacement(certify(Accusation { view: 0 }))) == [0, 1, 2]
-  expect receivers(entering, :handover(basis[0], [])) == [0, 1, 2]
-  expect follower.hear(0, :handover(basis[1], []), 20ms).is_empty()
-  expect follower.hear(2, :handover(basis[2], []), 30ms)
-    == basis.map(held => Envelope { to: 1, message: :handover(held, []) })
+  expect receivers(entering, :handover(basis[0], trail_of([]))) == [0, 1, 2]
+  expect follower.hear(0, :handover(basis[1], trail_of([])), 20ms).is_empty()
+  expect follower.hear(2, :handover(basis[2], trail_of([])), 30ms)
+    == basis.map(held => Envelope { to: 1, message: :handover(held, trail_of([])) })
 
   repeated = follower.replica.tick(100ms)
-  expect basis.all(held => receivers(repeated, :handover(held, [])) == [0, 1, 2])
+  expect basis.all(held => receivers(repeated, :handover(held, trail_of([]))) == [0, 1, 2])
 }
 
 test "a conviction gets one vote, which stands after the waits have ended" {
@@ -196,7 +203,7 @@ test "both sides of a fork are shown to the others, at once and at each heartbea
   var follower = Follower {}
   sides = [Station.intake, :harbor].map(station => {
     block = Block.new(genesis, [follower.order(station, 0ms)])
-    Message.proposal(proposal(0, block.id), [block])
+    Message.proposal(proposal(0, block.id), trail_of([block]))
   })
 
   follower.hear(0, sides[0], 10ms)
@@ -209,21 +216,21 @@ test "a follower's rival proposal doesn't count as the leader's fork" {
   var follower = Follower {}
   block = Block.new(genesis, [follower.order(:intake, 0ms)])
   rival = Block.new(genesis, [follower.order(:harbor, 0ms)])
-  follower.hear(0, :proposal(proposal(0, block.id), [block]), 10ms)
+  follower.hear(0, :proposal(proposal(0, block.id), trail_of([block])), 10ms)
   framing = issue_key(2).sign(proposal(0, rival.id).statement)
-  expect follower.hear(2, :proposal(framing, [rival]), 20ms).is_empty()
+  expect follower.hear(2, :proposal(framing, trail_of([rival])), 20ms).is_empty()
 }
 
 test "every block in a proposal gets a vote, and a decision is passed on" {
   var follower = Follower {}
   first = Block.new(genesis, [follower.order(:intake, 0ms)])
   second = Block.new(first.id, [follower.order(:intake, 0ms)])
-  sent = follower.hear(0, :proposal(proposal(0, second.id), [first, second]), 10ms)
+  sent = follower.hear(0, :proposal(proposal(0, second.id), trail_of([first, second])), 10ms)
   for block in [first.id, second.id] {
     expect receivers(sent, :prepare(issue_key(3).sign(Prepare { view: 0, block }))) == [0, 1, 2]
   }
 
-  decision = Message.decision(certify(Commit { view: 0, block: second.id }), [])
+  decision = Message.decision(certify(Commit { view: 0, block: second.id }), trail_of([]))
   expect receivers(follower.hear(1, decision, 20ms), decision) == [0, 1, 2]
   expect follower.hear(2, decision, 30ms).is_empty()
 }
@@ -231,7 +238,7 @@ test "every block in a proposal gets a vote, and a decision is passed on" {
 test "a peer is asked for missing blocks once in a heartbeat" {
   var follower = Follower {}
   missing = Block.new(genesis, [follower.order(:intake, 0ms)])
-  bare = Message.proposal(proposal(0, missing.id), [])
+  bare = Message.proposal(proposal(0, missing.id), trail_of([]))
   request: List<Envelope> = [Envelope { to: 1, message: :behind(0) }]
   expect follower.hear(1, bare, 10ms) == request and follower.hear(1, bare, 20ms).is_empty()
   _ = follower.replica.tick(100ms)
@@ -293,7 +300,7 @@ test "leaders that a replica skips count toward setting the ceiling aside" {
 test "an order that only comes in a proposal counts too" {
   var follower = Follower.with_ceiling(100ms)
   block = Block.new(genesis, [follower.issuer.issue(:harbor)])
-  follower.hear(0, :proposal(proposal(0, block.id), [block]), 0s)
+  follower.hear(0, :proposal(proposal(0, block.id), trail_of([block])), 0s)
   follower.enter(4, 1s)
   expect follower.ceiling() is none
 }
@@ -314,7 +321,10 @@ test "a wait that ended while the ceiling was aside lapses, but one that runs on
   runs_on = each(false, true)
   follower.enter(4, 0s)
   second: Order? = if runs_on { follower.order(:harbor, 0s) } else { none }
-  for id in 0..2 { follower.hear(id, :handover(handover(id, 4), []), 0s) }
+  for id in 0..2 {
+    follower.hear(id, :handover(handover(id, 4), trail_of([])), 0s)
+  }
+
   follower.commit([first], 1s)
   if second is some(order) { follower.commit([first, order], 1s) }
 

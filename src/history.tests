@@ -1,7 +1,7 @@
 import ./blocks { Block, genesis }
 import ./messages { Commit }
 import ./orders { Issuer }
-import ./samples { certify }
+import ./samples { certify, trail_of }
 import ./signatures { issue_key }
 
 test "an order's delay ends at its first commit, and a different order there is caught" {
@@ -23,7 +23,11 @@ test "replicas that commit different blocks fail the run" {
     history.note_issued(order, 0s)
     block = Block.new(genesis, [order])
     var replica = Replica.new(issue_key(id))
-    _ = replica.receive(3, :decision(certify(Commit { view: 0, block: block.id }), [block]), 1s)
+    _ = replica.receive(
+      3,
+      :decision(certify(Commit { view: 0, block: block.id }), trail_of([block])),
+      1s,
+    )
     replica
   })
 

@@ -34,7 +34,7 @@ pub fn Ledger.commit(edit self, decision: Certificate<Commit>, tree: BlockTree) 
   head = @head()
   block = decision.statement.block
   if not tree.extends(block, head) { panic("quorums only conflict if two replicas are faulty") }
-  blocks = tree.chain(block, above: head.height)
+  blocks = tree.chain(block, above: head.height).list()
   proof tree.shares_ancestors(block, head)
   prove tree.lineage(block) == @chain + blocks
   for at, next in blocks {

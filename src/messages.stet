@@ -5,6 +5,7 @@ import ./cluster { ReplicaId, View }
 import ./monitor { Report }
 import ./orders { Counts, Order }
 import ./signatures { Certificate, Signed }
+import ./trails { Trail }
 
 // The leader asks for the orders up to this block to be committed. After the first view, `basis`
 // has a quorum's handovers, which show where the leader had to start from.
@@ -39,16 +40,16 @@ pub data Ping { sent_at: Duration }
 // A message that names a block also carries the blocks that the receiver is likely to lack.
 pub type Message =
   | orders(List<Order>)
-  | proposal(Signed<Proposal>, List<Block>)
+  | proposal(Signed<Proposal>, Trail<Block>)
   | prepare(Signed<Prepare>)
   | commit(Signed<Commit>, Certificate<Prepare>?)  // A repeated one comes with the signer's lock.
-  | decision(Certificate<Commit>, List<Block>)
+  | decision(Certificate<Commit>, Trail<Block>)
   | ping(Signed<Ping>)
   | pong(Signed<Ping>)
   | report(View, Report)
   | accusation(Signed<Accusation>)
   | replacement(Certificate<Accusation>)
-  | handover(Signed<Handover>, List<Block>)
+  | handover(Signed<Handover>, Trail<Block>)
   | known(Counts)  // The orders that the sender has, so that it can be sent any others.
   | behind(Size)   // The sender lacks a block, and has committed those up to this height.
 

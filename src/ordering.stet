@@ -36,12 +36,12 @@ fn Replica.on_proposal(edit self, proposal: Signed<Proposal>) {
   if @term.watched_since is none { @term.watched_since = @now }
 
   // Passing it on means that a leader which serves one honest follower has served them all.
-  blocks = @tree.chain(proposal.statement.block, above: prepared_height)
-  @broadcast(:proposal(proposal, blocks))
+  tip = proposal.statement.block
+  @broadcast(:proposal(proposal, @tree.chain(tip, above: prepared_height)))
 
-  // Every block gets a vote. Otherwise a leader could have each follower skip different blocks, so
-  // that none ever reached a quorum.
-  for block in blocks {
+  // Every block from the view's starting point gets a vote. Otherwise a leader could have each
+  // follower skip different blocks, so that none ever reached a quorum.
+  for block in @tree.chain(tip, above: max(prepared_height, @voter.start.height - 1)).list() {
     invariant @watch().follows(old @watch(), @now)
 
     vote = @voter.prepare(block.id, @tree) else continue
@@ -93,5 +93,5 @@ fn Replica.on_decision(edit self, decision: Certificate<Commit>) {
   if not @receipts.has_stuck_order(committed, @voter.view) { @monitor.restore_ceiling() }
 
   // This replica won't vote on these blocks again, so the others may need the outcome from it.
-  @broadcast(:decision(decision, []))
+  @broadcast(:decision(decision, Trail.new()))
 }

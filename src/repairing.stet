@@ -50,10 +50,10 @@ fn Replica.block_messages(self, above: Size?) -> List<Message> {
   messages
 }
 
-fn Replica.chain_if_asked(self, block: BlockId, above: Size?) -> List<Block> {
-  claim if above is some(height) { @bridges(result, height, block) }
+fn Replica.chain_if_asked(self, block: BlockId, above: Size?) -> Trail<Block> {
+  claim if above is some(height) { @bridges(result.items(), height, block) }
 
-  if above is some(height) { @blocks_for(block, height) } else { [] }
+  if above is some(height) { @blocks_for(block, height) } else { Trail.new() }
 }
 
 // The answer may be no use, as when the peer is a liar. Asking just once in a heartbeat keeps the

@@ -14,6 +14,7 @@ import ./pool { Arrival, Pool }
 import ./receipts { Receipt, Receipts }
 import ./signatures { Certificate, Signed, Signers, SigningKey, Tally }
 import ./thresholds { PerReplica, has_honest_witnesses }
+import ./trails { Trail }
 import ./urgency { urgent_first }
 import ./voter { Voter, is_fork, starting_point }
 import ./waiting { Watch }
@@ -261,8 +262,8 @@ fn Replica.share(edit self, orders: [Order]) {
 }
 
 // Stores the blocks that came with a message, and returns whether the one that it names is here.
-fn Replica.obtain(edit self, from: ReplicaId, wanted: BlockId, blocks: [Block]) -> Bool {
-  for block in blocks {
+fn Replica.obtain(edit self, from: ReplicaId, wanted: BlockId, blocks: Trail<Block>) -> Bool {
+  for block in @tree.missing_from(blocks) {
     if @tree.add(block) { @share(block.orders.value) }
   }
 
@@ -278,16 +279,16 @@ spec fn Replica.bridges(self, blocks: [Block], height: Int, wanted: BlockId) -> 
     and @tree.lineage(wanted) == @ledger.chain[..shared] + blocks
 }
 
-fn Replica.uncommitted(self, block: BlockId) -> List<Block> {
-  claim @bridges(result, @ledger.head().height, block)
+fn Replica.uncommitted(self, block: BlockId) -> Trail<Block> {
+  claim @bridges(result.items(), @ledger.head().height, block)
 
   @blocks_for(block, @ledger.head().height)
 }
 
 // What a peer that has committed up to `height` needs to reach a block. A lock may be on a branch
 // that was dropped, which leaves the committed chain below that height.
-fn Replica.blocks_for(self, block: BlockId, height: Size) -> List<Block> {
-  claim @bridges(result, height, block)
+fn Replica.blocks_for(self, block: BlockId, height: Size) -> Trail<Block> {
+  claim @bridges(result.items(), height, block)
 
   @tree.chain(block, above: min(height, @tree.fork_height(block, @ledger.head())))
 }

@@ -2,7 +2,7 @@ import ./adversary { Adversary }
 import ./bench { Bench, Post }
 import ./blocks { genesis }
 import ./orders { Station }
-import ./samples { certify, handover }
+import ./samples { certify, handover, trail_of }
 import ./signatures { issue_key }
 
 test "an order that's handed to any replica is committed by all" {
@@ -57,7 +57,7 @@ test "a follower's proposal gets no votes" {
   var bench = Bench.new()
   block = Block.new(genesis, [bench.issuer.issue(:intake)])
   proposal = issue_key(3).sign(Proposal { view: 0, block: block.id, basis: Frozen.of([]) })
-  bench.deliver(Post { from: 3, to: 1, message: :proposal(proposal, [block]) })
+  bench.deliver(Post { from: 3, to: 1, message: :proposal(proposal, trail_of([block])) })
   expect not bench.in_flight.any(post => post.message is :prepare(_))
 }
 
@@ -94,7 +94,7 @@ test "a handover with an impossible lock doesn't hold up the new leader" {
   impossible = handover(0, 1, Prepare { view: 1, block: genesis })
   bench.run(300ms, post => not post.involves(0) and post.message is not :handover(_, _))
   expect bench.views() == [0, 1, 1, 1]
-  bench.deliver(Post { from: 0, to: 1, message: :handover(impossible, []) })
+  bench.deliver(Post { from: 0, to: 1, message: :handover(impossible, trail_of([])) })
   bench.run(500ms, post => not post.involves(0))
   expect bench.replicas[1].view() == 1 and bench.committed(1) == [order]
 }
@@ -272,7 +272,7 @@ test "a leader that gives one follower a different chain is exposed and replaced
   var bench = Bench.new()
   rival = Block.new(genesis, [bench.issuer.issue(:intake)])
   proposal = issue_key(0).sign(Proposal { view: 0, block: rival.id, basis: Frozen.of([]) })
-  bench.deliver(Post { from: 0, to: 3, message: :proposal(proposal, [rival]) })
+  bench.deliver(Post { from: 0, to: 3, message: :proposal(proposal, trail_of([rival])) })
   order = bench.order(:harbor, via: 0)
   bench.run(50ms, post => not post.involves(3))
   expect bench.committed(1) == [order]

@@ -1,8 +1,9 @@
-// Signed statements for tests, made with whichever keys they need.
-import ./blocks { BlockId }
+// The parts of messages for tests, made with whichever keys they need.
+import ./blocks { Block, BlockId }
 import ./cluster { ReplicaId, View, leader_of }
 import ./messages { Handover, Prepare, Proposal }
 import ./signatures { Certificate, Signed, Tally, issue_key }
+import ./trails { Trail }
 
 pub fn certify<T: Key + Copy + Owned>(statement: T) -> Certificate<T> {
   var tally = Tally<T>.new()
@@ -16,4 +17,10 @@ pub fn handover(signer: ReplicaId, view: View, lock: Prepare? = none) -> Signed<
 
 pub fn proposal(view: View, block: BlockId, basis: [Signed<Handover>] = []) -> Signed<Proposal> {
   issue_key(leader_of(view)).sign(Proposal { view, block, basis: Frozen.of(copy basis) })
+}
+
+pub fn trail_of(blocks: [Block]) -> Trail<Block> {
+  var trail = Trail<Block>.new()
+  for block in blocks { trail.push(block) }
+  trail
 }

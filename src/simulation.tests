@@ -333,7 +333,8 @@ fn without_hilltop(input: Input) -> Input? {
     :message(from, :orders(orders)) => {
       Input.message(from, :orders(orders.filter(order => order.station != :hilltop)))
     }
-    :message(_, :proposal(_, blocks) | :handover(_, blocks)) if blocks.any(has_hilltop) => none
+    :message(_, :proposal(_, blocks) | :handover(_, blocks)) if blocks.list().any(has_hilltop) =>
+      none
     else => input
   }
 }
@@ -618,7 +619,7 @@ test "every leader puts the urgent orders first, even a faulty one" (
     next = world.next_event() else panic("each replica's next tick is always queued")
     expect next.at < grace_period
     if next.event is :input(_, :message(_, :proposal(_, blocks))) {
-      for block in blocks {
+      for block in blocks.list() {
         expect block.orders.value == expected_sequence(block.orders.value)
         seen.extend(block.orders.value)
       }

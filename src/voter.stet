@@ -19,7 +19,7 @@ pub type Voter {
   pub readonly view: View = 0,
   pub readonly mandate: Certificate<Accusation>? = none,  // The votes that ended the last view.
   pub readonly accepted: Signed<Proposal>? = none,        // The highest proposal of this view.
-  start: BlockId = genesis,                               // Where the accepted chain started from.
+  pub readonly start: BlockId = genesis,                  // Where the accepted chain started from.
   pub readonly lock: Certificate<Prepare>? = none,
   pub readonly chain: ProofOnly<List<Block>> = proof_only([]),  // Up to the accepted proposal.
   basis: ProofOnly<List<Signed<Handover>>> = proof_only([]),    // What settled `start`.
