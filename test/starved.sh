@@ -1,0 +1,11 @@
+#!/bin/sh
+# A run's time should grow in step with its length, however many orders a replica goes without.
+set -eu
+. "$(dirname "$0")/timing"
+
+# The leader never takes hilltop's orders, and keeps its place by the timeout or by a down link.
+echo 'link B C down from 1s' > down.txt
+expect_linear 6 favor --hold 24h --timeout 24h --order-interval 50ms
+grep -qF uncommitted out
+expect_linear 6 favor --hold 24h --site down.txt --order-interval 50ms
+grep -qF uncommitted out
