@@ -9,3 +9,9 @@ expect_linear 6 favor --hold 24h --timeout 24h --order-interval 50ms
 grep -qF uncommitted out
 expect_linear 6 favor --hold 24h --site down.txt --order-interval 50ms
 grep -qF uncommitted out
+
+# The same through an outage, with loss, so that the leader hears of some orders out of turn.
+expect_linear 8 favor --hold 24h --cut C 1s 24h --loss 10
+
+# Only the other branch of a fork goes without them.
+expect_linear 5 fork --cut B 1s 24h --order-interval 10ms
