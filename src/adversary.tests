@@ -29,7 +29,7 @@ const kind_count = 4
 // The messages that the adversary blocks together. It leaves the rest alone, so that views change.
 fn kind_of(message: Message) -> Int? {
   match message {
-    :orders(_) => 0
+    :orders(_) | :backlog(_) => 0
     :proposal(_, _) => 1
     :prepare(_) => 2
     :commit(_, _) | :decision(_, _) => 3

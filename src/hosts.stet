@@ -27,7 +27,7 @@ pub type Host {
   key: SigningKey,
   twin: Replica? = none,  // The copy that leads a fork's other branch.
   held_orders: Deque<(Duration, Order)> = Deque(),  // Each with the time to release it.
-  is_held: Set<Order> = Set(),  // The others keep resending these, and one copy is enough.
+  backlog_read: Size = 0,  // How many of the victim's orders it has been through. They keep coming.
   held_envelopes: Deque<(Duration, Envelope)> = Deque(),
 }
 
@@ -69,7 +69,6 @@ fn Host.release(edit self, now: Duration) -> List<Envelope> {
   var envelopes = List<Envelope>()
   while @held_orders.first() is some((due, order)) and due <= now {
     envelopes.append(@replica.submit(order, now))
-    _ = @is_held.swap_remove(order)
     _ = @held_orders.pop_front()
   }
 
@@ -104,10 +103,8 @@ fn Host.favor(
   input: Input,
   now: Duration,
 ) -> List<Envelope> {
-  for order in orders_in(input) {
-    if order.station == victim and @is_held.add(order) {
-      @held_orders.push_back((now + hold, order))
-    }
+  for order in @read_orders(victim, input) {
+    if order.station == victim { @held_orders.push_back((now + hold, order)) }
   }
 
   feed_except(edit @replica, victim, input, now)
@@ -146,10 +143,17 @@ fn Host.frame(edit self, input: Input, now: Duration) -> List<Envelope> {
   envelopes
 }
 
-fn orders_in(input: Input) -> List<Order> {
+// The orders in an input, apart from those of the victim's that an earlier backlog had.
+fn Host.read_orders(edit self, victim: Station, input: Input) -> List<Order> {
   match input {
     :order(order) => [order]
     :message(_, :orders(orders)) => orders
+    :message(_, :backlog(backlog)) => {
+      var known = backlog.ends
+      known[Int(victim)] = @backlog_read
+      @backlog_read = max(@backlog_read, backlog.ends[Int(victim)])
+      backlog.beyond(known).list()
+    }
     else => []
   }
 }
@@ -165,6 +169,8 @@ fn feed_except(
     :message(from, :orders(orders)) => {
       replica.receive(from, :orders(orders.filter(order => order.station != victim)), now)
     }
+    :message(from, :backlog(backlog)) =>
+      replica.receive(from, :backlog(backlog.without(victim)), now)
     else => feed(edit replica, input, now)
   }
 }

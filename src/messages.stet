@@ -1,5 +1,6 @@
 // What replicas say to each other. The network tells a replica who sent each message, so a
 // statement is signed only if it has to convince a third replica.
+import ./backlogs { Backlog }
 import ./blocks { Block, BlockId, genesis }
 import ./cluster { ReplicaId, View }
 import ./monitor { Report }
@@ -50,7 +51,8 @@ pub type Message =
   | accusation(Signed<Accusation>)
   | replacement(Certificate<Accusation>)
   | handover(Signed<Handover>, Trail<Block>)
-  | known(Counts)  // The orders that the sender has, so that it can be sent any others.
-  | behind(Size)   // The sender lacks a block, and has committed those up to this height.
+  | known(Counts)     // The orders that the sender has, so that it can be sent any others.
+  | backlog(Backlog)  // Those others.
+  | behind(Size)      // The sender lacks a block, and has committed those up to this height.
 
 pub data Envelope { to: ReplicaId, message: Message }

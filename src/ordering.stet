@@ -8,7 +8,7 @@ fn Replica.propose(edit self) {
 
   basis = @voter.accepted?.statement.basis else Frozen.of(@term.handovers)
   var tip = @voter.tip() else starting_point(@view(), basis.value) else return
-  orders = @pool.beyond(@tree.counts(tip))
+  orders = @pool.beyond(@tree.counts(tip)).list()
   if not orders.is_empty() {
     block = Block.new(tip, urgent_first(orders))
     if not @tree.add(block) and not @tree.has(block.id) { panic("the pool is in sequence") }

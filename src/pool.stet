@@ -1,10 +1,12 @@
 // The orders that one replica has heard of, and when it heard of each.
+import ./backlogs { Backlog }
 import ./orders { Counts, Order, Station, per_station, station_count }
 
 pub data Arrival { order: Order, at: Duration }
 
 pub type Pool {
   pub readonly arrivals: [List<Arrival>; station_count],  // By station, and then by number.
+  backlog: Backlog = Backlog.new(),                       // The same orders, for messages to share.
   early: Map<(Station, Size), Order> = Map(),
 }
   claim every list in @arrivals { is_oldest_first(list) }
@@ -18,6 +20,10 @@ spec fn is_oldest_first(arrivals: [Arrival]) -> Bool {
 pub fn Pool.new() -> Pool { Pool { arrivals: [[], [], [], []] } }
 
 pub fn Pool.counts(self) -> Counts { per_station(station => @arrivals[station].size) }
+
+pub spec fn Pool.has(self, station: Station, number: Size) -> Bool {
+  number < @arrivals[Int(station)].size or @early.has((station, number))
+}
 
 // Keeps an order, and returns those that start to wait because of it. One that comes early only
 // starts when its station's earlier orders are here, since no leader could propose it before.
@@ -38,6 +44,13 @@ pub fn Pool.add(edit self, order: Order, now: Duration) -> List<Order> {
     @arrivals[Int(order.station)].get(order.number) == Arrival { order, at: now }
   }
 
+  // It gains no other order.
+  claim every station: Station, number: Size {
+    if @has(station, number) {
+      (old self).has(station, number) or (station == order.station and number == order.number)
+    }
+  }
+
   edit list = @arrivals[Int(order.station)]
   if order.number < list.size { return [] }
   if list.last() is some(last) and last.at > now { panic("a replica's clock never runs backward") }
@@ -46,21 +59,15 @@ pub fn Pool.add(edit self, order: Order, now: Duration) -> List<Order> {
   var started = List<Order>()
   while @early.swap_remove((order.station, list.size)) is some(next) {
     list.push(Arrival { order: next, at: now })
+    @backlog.push(next)
     started.push(next)
   }
 
   started
 }
 
-// The orders that `known` doesn't count, in sequence for each station.
-pub fn Pool.beyond(self, known: Counts) -> List<Order> {
-  var orders = List<Order>()
-  for station, list in @arrivals {
-    for number in known[station]..list.size { orders.push(list[number].order) }
-  }
-
-  orders
-}
+// The orders that `known` doesn't count.
+pub fn Pool.beyond(self, known: Counts) -> Backlog { @backlog.beyond(known) }
 
 // The order that has waited longest, among those that `served` doesn't count.
 pub fn Pool.oldest_waiting(self, served: Counts) -> Arrival? {

@@ -8,8 +8,8 @@ test "an order starts to wait once, when those before it are here" {
   expect pool.add(first, 2ms) == [first, second]
   expect pool.add(first, 3ms).is_empty() and pool.add(second, 4ms).is_empty()
   expect pool.counts() == [0, 0, 2, 0]
-  expect pool.beyond(no_orders) == [first, second]
-  expect pool.beyond([9, 9, 1, 9]) == [second]
+  expect pool.beyond(no_orders).list() == [first, second]
+  expect pool.beyond([9, 9, 1, 9]).list() == [second]
   expect pool.oldest_waiting(no_orders) == Arrival { order: first, at: 2ms }
 }
 

@@ -1,6 +1,7 @@
 // Under which leader each order first reached a replica, which decides whether its ceiling holds.
 import ./cluster { View, replica_count }
-import ./orders { Counts, Order, station_count }
+import ./orders { Counts, Order, Station, station_count }
+import ./pool { Pool }
 
 pub data Receipt { order: Order, view: View }
 
@@ -26,6 +27,20 @@ pub type Receipts {
   }
 
 pub fn Receipts.new() -> Receipts { Receipts {} }
+
+pub spec fn Receipts.has(self, station: Station, number: Size) -> Bool {
+  any receipt in @all {
+    receipt.order.station == station and receipt.order.number == number
+  }
+}
+
+pub spec fn Receipts.covers(self, pool: Pool) -> Bool {
+  opaque
+
+  every station: Station, number: Size {
+    if pool.has(station, number) { @has(station, number) }
+  }
+}
 
 pub fn Receipts.note(edit self, order: Order, view: View) {
   proved require every receipt in @all { receipt.view <= view }

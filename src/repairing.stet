@@ -70,5 +70,5 @@ fn Replica.on_behind(edit self, peer: ReplicaId, height: Size) {
 
 fn Replica.on_known(edit self, peer: ReplicaId, known: Counts) {
   missing = @pool.beyond(known)
-  if not missing.is_empty() { @send(peer, :orders(missing)) }
+  if not missing.is_empty() { @send(peer, :backlog(missing)) }
 }

@@ -63,6 +63,8 @@ pub type Replica {
   claim @monitor.latest.ceiling
     == if @monitor.policy is :capped(ceiling) and not @holds_stuck_order() { ceiling } else { none }
   claim every method { @monitor.policy == (old @monitor).policy }
+  // Every order in its pool is counted.
+  claim @receipts.covers(@pool)
   // Nothing restarts that count, and none starts before its order has come.
   claim every receipt in @receipts.all { receipt.view <= @view() }
   claim every method { (old @receipts.all).is_prefix_of(@receipts.all) }
@@ -178,6 +180,12 @@ pub fn Replica.receive(
     every order in orders { @receipts.all.has(Receipt { order, view: @view() }) }
   }
 
+  claim if message is :backlog(backlog) {
+    every order: Order {
+      if backlog.has(order) { @receipts.has(order.station, order.number) }
+    }
+  }
+
   // It ignores no report that convicts the leader, no third accusation and no certificate of them.
   claim match message {
     :report(_, _) => @view() > old @view() or @monitor.conviction() is none or @has_accused()
@@ -214,6 +222,7 @@ pub fn Replica.receive(
       @on_handover(handover)
     }
     :known(counts) => @on_known(from, counts)
+    :backlog(backlog) => @share(backlog.beyond(@pool.counts()).list())
     :behind(height) => @on_behind(from, height)
   }
 

@@ -333,6 +333,7 @@ fn without_hilltop(input: Input) -> Input? {
     :message(from, :orders(orders)) => {
       Input.message(from, :orders(orders.filter(order => order.station != :hilltop)))
     }
+    :message(from, :backlog(backlog)) => Input.message(from, :backlog(backlog.without(:hilltop)))
     :message(_, :proposal(_, blocks) | :handover(_, blocks)) if blocks.list().any(has_hilltop) =>
       none
     else => input
