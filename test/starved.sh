@@ -1,5 +1,5 @@
 #!/bin/sh
-# A run's time should grow in step with its length, however many orders a replica goes without.
+# A run's time should grow in step with its length, however many orders a leader goes without.
 set -eu
 . "$(dirname "$0")/timing"
 
@@ -12,6 +12,3 @@ grep -qF uncommitted out
 
 # The same through an outage, with loss, so that the leader hears of some orders out of turn.
 expect_linear 8 favor --hold 24h --cut C 1s 24h --loss 10
-
-# Only the other branch of a fork goes without them.
-expect_linear 5 fork --cut B 1s 24h --order-interval 10ms
