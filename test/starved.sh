@@ -12,3 +12,6 @@ grep -qF uncommitted out
 
 # The same through an outage, with loss, so that the leader hears of some orders out of turn.
 expect_linear 8 favor --hold 24h --cut C 1s 24h --loss 10
+
+# Every wait is over a long limit, and is remembered for as long as that limit.
+expect_linear 2 favor --hold 24h --timeout 5m --site down.txt
