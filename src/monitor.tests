@@ -88,3 +88,29 @@ test "a wait that's within the ceiling lapses as it would with none" {
   expect monitor.report(last_reported).longest?.length == 100ms
   expect monitor.report(last_reported + 1ms).longest is none
 }
+
+type Few = Int where 0 <= it <= 9
+
+// Each step lets some time pass, sets the limit, notes some waits and makes a report.
+test "a report has the longest wait, and no old one is kept that a later one hides" (
+  steps: List<(Few, Few, List<Few>)>,
+) {
+  var monitor = Monitor.new(1, :measured), issuer = Issuer.new()
+  var model = List<(Duration, Wait)>(), now = 0s
+  for (pause, seconds, lengths) in steps {
+    now += pause * 100ms
+    limit = seconds * 1s
+    for id in 0..4 { monitor.hear(id, Report { fair: limit }) }
+    for length in lengths {
+      wait = Wait { order: issuer.issue(:intake), length: length * 1s }
+      monitor.note_wait(wait, now)
+      model.push((now, wait))
+    }
+
+    model.retain(((at, wait)) => now - at <= 500ms + if wait.length > limit { limit } else { 0s })
+    expect monitor.report(now).longest == model.map(((_, wait)) => wait).max_by(wait => wait.length)
+    for (at, wait) in monitor.waits {
+      expect now - at <= 500ms or lengths.all(length => length * 1s <= wait.length)
+    }
+  }
+}
