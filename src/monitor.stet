@@ -18,8 +18,9 @@ pub spec fn is_at_least(longest: Wait?, length: Duration) -> Bool {
 
 // A wait that's over the limit has to stay until the farthest replica's report of it has come in,
 // which takes a round trip. One within the limit mustn't outlast the slow pings that excuse it.
-fn Wait.is_still_reported(self, age: Duration, limit: Duration) -> Bool {
-  age <= wait_memory or (@length > limit and age <= wait_memory + limit)
+// One that's shorter than a recent wait would be hidden by it for good, and would only pile up.
+fn Wait.is_still_reported(self, age: Duration, limit: Duration, recent: Duration) -> Bool {
+  age <= wait_memory or (@length > limit and @length >= recent and age <= wait_memory + limit)
 }
 
 // What a replica tells the others that it has measured. A faulty one may have made it up.
@@ -153,7 +154,8 @@ pub fn Monitor.report(edit self, now: Duration) -> Report {
   }
 
   limit = @latest.limit()
-  @waits.retain(((noted_at, wait)) => wait.is_still_reported(now - noted_at, limit))
+  recent = @longest_recent_wait(now)
+  @waits.retain(((noted_at, wait)) => wait.is_still_reported(now - noted_at, limit, recent))
 
   round_trips = per_replica(peer => @round_trip(peer))
   [_, next, across, previous] = per_replica(step => round_trips[(@id + step) % replica_count])
@@ -165,6 +167,15 @@ pub fn Monitor.report(edit self, now: Duration) -> Report {
   var waits = @waits.map(((_, wait)) => wait)
   if @overdue is some(wait) { waits.insert(0, wait) }  // Of two equal waits, the first is shown.
   Report { round_trips, fair, longest: waits.max_by(wait => wait.length) }
+}
+
+fn Monitor.longest_recent_wait(self, now: Duration) -> Duration {
+  var longest = 0s
+  for (noted_at, wait) in @waits {
+    if now - noted_at <= wait_memory { longest = max(longest, wait.length) }
+  }
+
+  longest
 }
 
 spec fn Monitor.is_between_peers(self, fair: Duration, liar: Int) -> Bool {
