@@ -1,6 +1,5 @@
 // A run of each station's orders, with no gaps. Its copies share them, so one is cheap to send
 // again and again to a replica that never takes it.
-import arrays
 import ./orders { Counts, Order, Station, no_orders, station_count }
 import ./trails { Trail }
 
@@ -35,9 +34,10 @@ pub fn Backlog.beyond(self, known: Counts) -> Backlog {
     result.has(order) == (@has(order) and order.number >= known[Int(order.station)])
   }
 
-  runs = arrays.map([0, 1, 2, 3], station => {
-    @runs[station].last_items(max(@ends[station] - known[station], 0))
-  })
+  var runs = @runs
+  for station in 0..station_count {
+    runs[station] = @runs[station].last_items(max(@ends[station] - known[station], 0))
+  }
 
   Backlog { runs, ends: @ends }
 }

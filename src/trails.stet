@@ -26,12 +26,6 @@ pub fn Trail.push(edit self, take item: T) {
   self = Trail { newest: Frozen.of(Link { earlier: self, item }), size: @size + 1 }
 }
 
-pub fn Trail.last(self) -> T? {
-  claim identical(result, @items().last())
-
-  @newest?.item
-}
-
 // The last `count` items, or all of them if there are fewer.
 pub fn Trail.last_items(self, count: Size) -> Trail<T> {
   claim identical(result.items(), @items()[@size - min(count, @size)..])
