@@ -1,13 +1,7 @@
 # Notes
 
 ## Open questions
-- **What if an urgent order is proposed together with an earlier, ordinary one from its station?**
-  The ticket would put the urgent one first, but rule 6 forbids that: a pump that's told to start
-  and then urgently to stop would be left running. So the urgent order takes its station's earlier
-  ones to the front with it, where they go station by station like the urgent ones, and show no
-  mark. They pass other stations' ordinary orders, and may come before a later station's urgent one.
-  The alternative is to leave them in place and the urgent order behind them, so that harbor's stop
-  would still come last.
+None.
 
 ## Rules that must always hold
 These assume that at most one of the four replicas is faulty.
@@ -35,7 +29,7 @@ These assume that at most one of the four replicas is faulty.
 13. A leader is only said to lead to the end if it would still lead 60s after the stations stop.
 
 ## Other rules
-The owner has settled the first six.
+The owner has settled the first eleven.
 
 - An honest but distant leader is replaced, as in `honest --far A 10ms`. Nobody can tell it from one
   that stalls and delays its pongs to match.
@@ -48,6 +42,12 @@ The owner has settled the first six.
 - Turnaround is measured to the proposal, which is the only part that the leader does alone.
 - An order's four leaders count from when it came to a replica, even if that still lacks an earlier
   one from its station. Its wait only starts once the earlier ones are there.
+- An urgent order takes its station's earlier orders in that batch to the front. They go station by
+  station like the urgent ones, and show no mark, so one may pass a later station's urgent order.
+- An order that's uncommitted when the run ends is late, whatever its deadline.
+- A silent replica's last report stands until it sends another, or the leader is replaced.
+- A faulty leader ignores reports and votes against it, even a framer.
+- Only LF and CRLF end a site's line.
 - Leaders take turns from A to D, and then A again, even if it was voted out before.
 - `--ceiling` has to be more than zero, and never affects the run with only a timeout.
 - While a ceiling is in force, the limit is the lower of it and the second-highest fair turnaround.
@@ -84,8 +84,11 @@ The owner has settled the first six.
   as in `honest --delay 4s --ceiling 1ms`.
 - The table of reports "at the end" is from when the stations have stopped and every honest replica
   has every order, or else from the run's end. So a vote that's printed above it may be later.
-- A faulty replica follows the rules until `--from`, and whenever its fault doesn't fit its role,
-  as with a staller that no longer leads. Options that a scenario has no use for are ignored.
+- A faulty replica follows the rules until `--from`. Apart from ignoring reports and votes while it
+  leads, it also does whenever its fault doesn't fit its role, as with a staller that no longer
+  leads. Options that a scenario has no use for are ignored.
+- A second `--site` is refused, even the same one. `--far` and `--cut` add up when they're repeated,
+  and any other option takes its last value.
 - A site's file applies to both runs. Before a pair's first `link` entry, `--delay` holds for it.
 - A message goes by the link's entry that's in force when it's sent. So one that's on its way when
   the link goes down still arrives, and after a link speeds up, messages queue behind slower ones.
@@ -94,7 +97,6 @@ The owner has settled the first six.
   moment, apart from A's first at 0s.
 - A delay that equals the deadline is on time. The two are compared to the microsecond, so a late
   order can be printed with a delay that rounds to its deadline.
-- An order that's uncommitted when the run ends is late, even if its deadline is still to come.
 - In a site's file, replicas' names may be in either case, and every other word is in lower case. A
   time is one word. A comment may be in any encoding, and a leading byte-order mark is ignored.
 - An urgent order stays behind the blocks that a new leader inherits. Orders whose proposals were

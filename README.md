@@ -107,7 +107,7 @@ delay, no leader and no exit code. Random orders are never urgent.
 
 **An urgent order never passes an earlier one from its own station,** since a stop that passed a
 start would leave the pump running. If they're proposed together, it takes the earlier one to the
-front with it. NOTES.md has this as an open question.
+front with it.
 
 ## A remote site, and the ceiling
 **Without a ceiling, a liar can raise the limit to the farthest honest replica's figure.** Here C is

@@ -1382,3 +1382,116 @@ test "other options still repeat: the last value wins, and distances add up" wit
   expect output_of("stall --seed 7 --seed 2 --far C 5ms --far C 15ms")
     == output_of("stall --seed 2 --far C 20ms")
 }
+
+test "an urgent start goes before ordinary stops" with scenarios {
+  site = """
+    order 1.001s intake stop
+    order 1.001s reservoir stop
+    order 1.001s harbor start urgent
+
+    """
+
+  stdout = """
+    All four replicas are honest.
+
+    A leads to the end.
+
+      The reports that A held at the end:
+        from  ping A  ping B  ping C  ping D    fair  longest wait  for
+        A          -  10.0ms  10.0ms  10.0ms  40.0ms         0.0ms
+        B     10.0ms       -  10.0ms  10.0ms  40.0ms         0.0ms
+        C     10.0ms  10.0ms       -  10.0ms  40.0ms         0.0ms
+        D     10.0ms  10.0ms  10.0ms       -  40.0ms         0.0ms
+      The limit is the second-highest fair turnaround: 40.0ms.
+      The turnaround is the second-lowest wait: 0.0ms.
+
+    With measured limits: 0 replacements
+        station    issued  committed  mean delay  worst delay
+        intake          1          1      24.0ms       24.0ms
+        reservoir       1          1      24.0ms       24.0ms
+        hilltop         0          0           -            -
+        harbor          1          1      24.0ms       24.0ms
+
+    With only a timeout of 1s: 0 replacements
+        station    issued  committed  mean delay  worst delay
+        intake          1          1      24.0ms       24.0ms
+        reservoir       1          1      24.0ms       24.0ms
+        hilltop         0          0           -            -
+        harbor          1          1      24.0ms       24.0ms
+
+    Committed orders
+      1. harbor #0 (start pump, urgent)
+      2. intake #0 (stop pump)
+      3. reservoir #0 (stop pump)
+
+    """
+
+  expect run_at_site("honest --duration 2s --jitter 0 --log", site) == CommandResult { stdout }
+}
+
+test "an order that's taken along goes before a later station's urgent one" with scenarios {
+  site = """
+    order 1.001s intake start
+    order 1.001s hilltop start
+    order 1.001s hilltop stop urgent
+    order 1.001s harbor stop urgent
+
+    """
+
+  stdout = """
+    All four replicas are honest.
+
+    A leads to the end.
+
+      The reports that A held at the end:
+        from  ping A  ping B  ping C  ping D    fair  longest wait  for
+        A          -  10.0ms  10.0ms  10.0ms  40.0ms         0.0ms
+        B     10.0ms       -  10.0ms  10.0ms  40.0ms         0.0ms
+        C     10.0ms  10.0ms       -  10.0ms  40.0ms         0.0ms
+        D     10.0ms  10.0ms  10.0ms       -  40.0ms         0.0ms
+      The limit is the second-highest fair turnaround: 40.0ms.
+      The turnaround is the second-lowest wait: 0.0ms.
+
+    With measured limits: 0 replacements
+        station    issued  committed  mean delay  worst delay
+        intake          1          1      24.0ms       24.0ms
+        reservoir       0          0           -            -
+        hilltop         2          2      24.0ms       24.0ms
+        harbor          1          1      24.0ms       24.0ms
+
+    With only a timeout of 1s: 0 replacements
+        station    issued  committed  mean delay  worst delay
+        intake          1          1      24.0ms       24.0ms
+        reservoir       0          0           -            -
+        hilltop         2          2      24.0ms       24.0ms
+        harbor          1          1      24.0ms       24.0ms
+
+    Committed orders
+      1. hilltop #0 (start pump)
+      2. hilltop #1 (stop pump, urgent)
+      3. harbor #0 (stop pump, urgent)
+      4. intake #0 (start pump)
+
+    """
+
+  expect run_at_site("honest --duration 2s --jitter 0 --log", site) == CommandResult { stdout }
+}
+
+test "an order that's uncommitted at the end is late, though its deadline is to come"
+    with scenarios {
+  site = "order 1s harbor stop\ndeadline harbor 5m"
+  result = run_at_site("honest --cut A 0s 80s --cut B 0s 80s", site)
+  expect result.exit_code == 4 and result.stdout.count("was never committed") == 2
+}
+
+test "a silent replica's last report still counts against the leader" with scenarios {
+  later = "--cut C 8s 8.2s"
+  expect full_output_of("frame --cut B 3s 3.2s --cut B 3.4s 9s {later}").contains("B replaces A")
+  expect full_output_of("frame --cut B 3s 9s {later}").count(": 0 replacements") == 2
+}
+
+test "a framer that leads doesn't help to remove itself" with scenarios {
+  options = "--from 0s --ceiling 5ms --cut C 0s 1h --duration 1s"
+  expect full_output_of("honest {options}").contains("B replaces A")
+  expect full_output_of("frame --faulty A {options}").count(": 0 replacements") == 2
+}

@@ -11,6 +11,10 @@ test "blanks, comments and line endings are ignored" {
   ]
 }
 
+test "a bare CR doesn't end a line, even a comment" {
+  expect parse_site("# a\rorder 1s harbor stop\r").orders.is_empty()
+}
+
 test "orders may repeat, and stay in the file's order" {
   late = ListedOrder { at: 2s, station: :harbor, action: :stop }
   expect parse_site("order 2s harbor stop\norder 0 intake start\norder 2s harbor stop").orders
