@@ -27,6 +27,7 @@ These assume that at most one of the four replicas is faulty.
 12. One link that's down and one faulty follower never stop an honest leader's orders from being
     committed.
 13. A leader is only said to lead to the end if it would still lead 60s after the stations stop.
+14. A run's time grows in step with its length, apart from the exceptions that README.md names.
 
 ## Other rules
 The owner has settled the first eleven.

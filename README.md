@@ -39,6 +39,14 @@ A seed repeats a run exactly, and a simulated hour takes about 12 seconds. The e
 wrong option or site file, 3 if output was lost, and 1 if honest replicas disagreed, which would be
 a bug. Otherwise it's 4 if an order missed its deadline with measured limits.
 
+Four times the length takes about four times as long, with two exceptions:
+- **`fork`, if the faulty replica keeps coming back to lead,** as it does when a low ceiling, a
+  short timeout or loss keeps removing honest leaders. It copies all that it knows at each turn, so
+  the time grows with the square of the length. `fork --ceiling 15ms` takes about 3s for 15m, and
+  35s for 1h.
+- **Links that take minutes,** as with `--delay 3m`. Their traffic builds up over the first several
+  round trips, and the time only grows in step after that.
+
 ## Your own site
 `--site FILE` gives any scenario your own links, orders and deadlines, for both runs. This site has
 two control rooms, with A and B in one, and C and D in the other.
@@ -247,8 +255,8 @@ round of pings and reports, every 100ms. A **handover** tells a new leader which
   and repeated.
 - That a fair turnaround is twice a round trip and a batch interval, and that an old round trip is
   forgotten.
-- That a run's time grows in step with its length, even through a long outage. It grows faster if
-  messages are also being lost while nothing can be committed.
+- That a run's time grows in step with its length, apart from the exceptions under "Running it".
+  Tests time long outages, loss, networks that are too slow for the timeout, and starved stations.
 - The simulated network and faults, the options, the site's file, the printed report and the exit
   code.
 
