@@ -1,22 +1,9 @@
 // These tests run the real main on a simulated machine.
-import server/scenarios { CommandResult, run_command, write_file }
-
-fn full_output_of(arguments: Str) -> Text {
-  var output = ""
-  scenarios.run(main, autostart: false, () => {
-    result = run_command(arguments)
-    expect result.exit_code == 0 and result.stderr == ""
-    output = result.stdout
-  })
-
-  output
-}
-
-// A short run, to keep the tests quick.
-fn output_of(arguments: Str) -> Text { full_output_of("{arguments} --from 200ms --duration 1s") }
+import server/scenarios { CommandResult }
+import ./end_to_end/command { output_of, run, run_at_site, short_run }
 
 test "a stall is shown with its votes and measurements, beside a timeout's result" with scenarios {
-  output = output_of("stall")
+  output = output_of("stall {short_run}")
   expect output.starts_with("From 0.200s, A holds back its proposals and pongs for 900ms")
   expect output.contains("B replaces A") and output.count("voted at") == 3
   expect output.contains("3600000.0ms") and output.contains("B leads to the end.")
@@ -25,43 +12,45 @@ test "a stall is shown with its votes and measurements, beside a timeout's resul
 }
 
 test "a tighter timeout catches the stall too" with scenarios {
-  expect output_of("stall --timeout 500ms").contains("timeout of 500ms: 1 replacement\n")
+  expect output_of("stall --timeout 500ms {short_run}")
+    .contains("timeout of 500ms: 1 replacement\n")
 }
 
 test "a delay within the limit is put up with" with scenarios {
-  expect output_of("stall --hold 10ms").contains("With measured limits: 0 replacements\n")
+  expect output_of("stall --hold 10ms {short_run}")
+    .contains("With measured limits: 0 replacements\n")
 }
 
 test "favoritism is traced to the neglected station" with scenarios {
-  expect output_of("favor --station harbor").count("ms  harbor #") >= 3
+  expect output_of("favor --station harbor {short_run}").count("ms  harbor #") >= 3
 }
 
 test "the framer's lie is shown, and the leader stays" with scenarios {
-  output = output_of("frame")
+  output = output_of("frame {short_run}")
   expect output.starts_with("From 0.200s, D accuses") and output.contains("3600000.0ms")
   expect output.contains("A leads to the end.") and not output.contains("voted")
 }
 
 test "a fork is given as the reason for a vote" with scenarios {
-  expect output_of("fork").count("two conflicting proposals") == 3
+  expect output_of("fork {short_run}").count("two conflicting proposals") == 3
 }
 
 test "the options choose who is faulty, distant or cut off" with scenarios {
-  expect output_of("crash").contains("B replaces A")
-  expect output_of("crash --faulty c").contains("A leads to the end.")
-  expect output_of("honest --far A 100ms").contains("B replaces A")
-  expect output_of("honest --cut A 200ms 1s --log").contains("  (B replaces A)\n")
+  expect output_of("crash {short_run}").contains("B replaces A")
+  expect output_of("crash --faulty c {short_run}").contains("A leads to the end.")
+  expect output_of("honest --far A 100ms {short_run}").contains("B replaces A")
+  expect output_of("honest --cut A 200ms 1s --log {short_run}").contains("  (B replaces A)\n")
 }
 
 test "a ceiling is named in the first summary, and leaves the second alone" with scenarios {
-  (capped, timed) = output_of("stall --ceiling 1ms").cut_text("With only a timeout")
+  (capped, timed) = output_of("stall --ceiling 1ms {short_run}").cut_text("With only a timeout")
   expect capped.contains("With measured limits and a ceiling of 1ms: ")
-  expect timed is some(summary) and output_of("stall").ends_with(summary)
+  expect timed is some(summary) and output_of("stall {short_run}").ends_with(summary)
 }
 
 test "a vote that's cast while the ceiling is aside gives the measured limit" with scenarios {
   network = "--delay 300ms --jitter 0 --duration 1s"
-  output = full_output_of("stall --from 0s --hold 1h --ceiling 1ms {network}")
+  output = output_of("stall --from 0s --hold 1h --ceiling 1ms {network}")
   sections = output.split_text("\nAt ").list()
   expect sections[1..=4].all(section => section.contains("The limit is the ceiling: 1.0ms."))
   expect sections[5].count("and the limit 1220.0ms.") == 3
@@ -69,7 +58,8 @@ test "a vote that's cast while the ceiling is aside gives the measured limit" wi
 }
 
 test "orders that are never committed are reported" with scenarios {
-  expect output_of("honest --loss 100").contains("still uncommitted 60s after the stations stopped")
+  expect output_of("honest --loss 100 {short_run}")
+    .contains("still uncommitted 60s after the stations stopped")
 }
 
 table Mistake  | arguments: Str              | message: Str {
@@ -81,14 +71,12 @@ table Mistake  | arguments: Str              | message: Str {
 
 test "a wrong option is refused" with scenarios {
   mistake = each(Mistake.all)
-  scenarios.run(main, autostart: false, () => {
-    expect run_command(mistake.arguments)
-      == CommandResult { exit_code: 2, stderr: "stallwatch: {mistake.message} (see --help)\n" }
-  })
+  expect run(mistake.arguments)
+    == CommandResult { exit_code: 2, stderr: "stallwatch: {mistake.message} (see --help)\n" }
 }
 
 test "a ceiling removes a staller that a distant replica shelters" with scenarios {
-  expect full_output_of("stall --far C 200ms --ceiling 100ms") == """
+  expect output_of("stall --far C 200ms --ceiling 100ms") == """
     From 2.000s, A holds back its proposals and pongs for 900ms while it leads.
 
     At 2.489s, B replaces A, with 77 orders committed.
@@ -125,7 +113,7 @@ test "a ceiling removes a staller that a distant replica shelters" with scenario
 }
 
 test "a ceiling that equals the measured limit isn't named as the limit" with scenarios {
-  expect full_output_of("stall --jitter 0 --ceiling 40ms") == """
+  expect output_of("stall --jitter 0 --ceiling 40ms") == """
     From 2.000s, A holds back its proposals and pongs for 900ms while it leads.
 
     At 2.118s, B replaces A, with 77 orders committed.
@@ -162,7 +150,7 @@ test "a ceiling that equals the measured limit isn't named as the limit" with sc
 }
 
 test "a liar and a distant replica that's over the ceiling don't remove the leader" with scenarios {
-  expect full_output_of("frame --far C 200ms --ceiling 100ms") == """
+  expect output_of("frame --far C 200ms --ceiling 100ms") == """
     From 2.000s, D accuses every other leader, invents timings and holds back its votes.
 
     A leads to the end.
@@ -197,7 +185,7 @@ test "one order that's held past the ceiling removes the leader, though C is far
     with scenarios {
   one_order = "--order-interval 2m --duration 1m"
   arguments = "stall --far C 1s --jitter 0 --hold 300ms --from 5s {one_order} --ceiling 100ms"
-  expect full_output_of(arguments) == """
+  expect output_of(arguments) == """
     From 5.000s, A holds back its proposals and pongs for 300ms while it leads.
 
     At 21.418s, B replaces A, with 1 order committed.
@@ -237,7 +225,7 @@ test "a wait that's past the ceiling is kept, even where the measured limit is l
     with scenarios {
   one_order = "--order-interval 2m --duration 1m"
   arguments = "favor --far C 1s --jitter 0 --hold 300ms --from 5s {one_order} --station harbor --ceiling 100ms"
-  expect full_output_of(arguments) == """
+  expect output_of(arguments) == """
     From 5.000s, A holds back harbor's orders for 300ms while it leads.
 
     At 21.317s, B replaces A, with 1 order committed.
@@ -275,7 +263,7 @@ test "a wait that's past the ceiling is kept, even where the measured limit is l
 
 test "a ceiling that the network can't meet costs four leaders, and is then set aside"
     with scenarios {
-  expect full_output_of("honest --delay 1s --jitter 0 --duration 1s --ceiling 100ms") == """
+  expect output_of("honest --delay 1s --jitter 0 --duration 1s --ceiling 100ms") == """
     All four replicas are honest.
 
     At 2.305s, B replaces A, with 0 orders committed.
@@ -354,7 +342,7 @@ test "a ceiling that the network can't meet costs four leaders, and is then set 
 }
 
 test "a ceiling above the measured limit doesn't remove a sheltered staller" with scenarios {
-  expect full_output_of("stall --far C 200ms --hold 1100ms --ceiling 1500ms") == """
+  expect output_of("stall --far C 200ms --hold 1100ms --ceiling 1500ms") == """
     From 2.000s, A holds back its proposals and pongs for 1.1s while it leads.
 
     A leads to the end.
@@ -385,25 +373,15 @@ test "a ceiling above the measured limit doesn't remove a sheltered staller" wit
     """
 }
 
-fn run_at_site(arguments: Str, site: Str) -> CommandResult {
-  var result = CommandResult {}
-  scenarios.run(main, autostart: false, () => {
-    write_file("site.txt", site)
-    result = run_command("{arguments} --site site.txt")
-  })
-
-  result
-}
-
 test "a site's links replace --delay, in both runs" with scenarios {
   site = ["A B", "A C", "A D", "B C", "B D", "C D"].map(pair => "link {pair} 20ms\n").join("")
-  expect run_at_site("stall --delay 1s --from 200ms --duration 1s", site)
-    == CommandResult { stdout: output_of("stall --delay 20ms") }
+  expect run_at_site("stall --delay 1s {short_run}", site)
+    == CommandResult { stdout: output_of("stall --delay 20ms {short_run}") }
 }
 
 test "a site with nothing in it changes nothing" with scenarios {
-  expect run_at_site("favor --loss 5 --from 200ms --duration 1s", "# To do\n")
-    == CommandResult { stdout: output_of("favor --loss 5") }
+  expect run_at_site("favor --loss 5 {short_run}", "# To do\n")
+    == CommandResult { stdout: output_of("favor --loss 5 {short_run}") }
 }
 
 test "a wrong file is refused at its first wrong line" with scenarios {
@@ -422,10 +400,8 @@ test "a wrong file is refused at its first wrong line" with scenarios {
 }
 
 test "a file that can't be read is named" with scenarios {
-  scenarios.run(main, autostart: false, () => {
-    stderr = "stallwatch: \"nowhere.txt\": no such file or folder\n"
-    expect run_command("honest --site nowhere.txt") == CommandResult { exit_code: 2, stderr }
-  })
+  stderr = "stallwatch: \"nowhere.txt\": no such file or folder\n"
+  expect run("honest --site nowhere.txt") == CommandResult { exit_code: 2, stderr }
 }
 
 test "a site's orders are numbered in time order, with ties in the file's order" with scenarios {
@@ -438,8 +414,8 @@ test "a site's orders are numbered in time order, with ties in the file's order"
 test "a deadline only adds its own lines, and may change the exit code" with scenarios {
   kind = each(Kind.all)
   (deadline, exit_code): (Str, u8) = each(("1us", 4), ("1h", 0))
-  arguments = "{kind.name} --loss 5 --ceiling 30ms --log"
-  result = run_at_site("{arguments} --from 200ms --duration 1s", "deadline harbor {deadline}")
+  arguments = "{kind.name} --loss 5 --ceiling 30ms --log {short_run}"
+  result = run_at_site(arguments, "deadline harbor {deadline}")
   expect result.exit_code == exit_code and result.stdout.count("Late at harbor") == 2
   others = result.stdout.lines().filter(line => {
     not line.starts_with("  Late at ") and not line.contains(", issued at ")
@@ -738,7 +714,7 @@ test "a link that's down shelters a crashed leader, and uncommitted orders are s
 
 test "committing other orders doesn't bring the ceiling back" with scenarios {
   arguments = "favor --delay 1s --jitter 0 --ceiling 100ms --duration 3s --order-interval 1s"
-  expect full_output_of(arguments) == """
+  expect output_of(arguments) == """
     From 2.000s, A holds back hilltop's orders for 900ms while it leads.
 
     At 3.805s, B replaces A, with 2 orders committed.
@@ -1287,8 +1263,7 @@ test "a third vote that a cut holds up for twenty seconds still counts" with sce
 }
 
 test "votes that are on their way at the last commit still replace the leader" with scenarios {
-  (_, closing) =
-    full_output_of("honest --delay 100ms --ceiling 100ms").cut_text(" leads to the end.")
+  (_, closing) = output_of("honest --delay 100ms --ceiling 100ms").cut_text(" leads to the end.")
   expect closing is some(rest) and rest.count("voted at") < 3
 }
 
@@ -1338,17 +1313,7 @@ test "a framer's last lie is shown, and the leader still stays" with scenarios {
 }
 
 const second_site = "stallwatch: --site can only be given once (see --help)\n"
-
-fn run_with_two_files(arguments: Str) -> CommandResult {
-  var result = CommandResult {}
-  scenarios.run(main, autostart: false, () => {
-    write_file("deadlines.txt", "deadline hilltop 1ms\n")
-    write_file("links.txt", "link A C 40ms\n")
-    result = run_command(arguments)
-  })
-
-  result
-}
+const two_sites = [("deadlines.txt", "deadline hilltop 1ms\n"), ("links.txt", "link A C 40ms\n")]
 
 test "a second site is refused, even the same one" with scenarios {
   arguments = each(
@@ -1356,7 +1321,7 @@ test "a second site is refused, even the same one" with scenarios {
     "honest --site=links.txt --log --site links.txt",
   )
 
-  expect run_with_two_files(arguments) == CommandResult { exit_code: 2, stderr: second_site }
+  expect run(arguments, two_sites) == CommandResult { exit_code: 2, stderr: second_site }
 }
 
 type SiteOption { file: Int where 0 <= it <= 2, is_joined: Bool, is_before_command: Bool }
@@ -1370,7 +1335,7 @@ test "no site that's named is ever ignored" (sites: SiteOptions) with scenarios 
     arguments = if site.is_before_command { "{option} {arguments}" } else { "{arguments} {option}" }
   }
 
-  result = run_with_two_files(arguments)
+  result = run(arguments, two_sites)
   match sites {
     [] => expect result.exit_code == 0
     [site] => expect result.exit_code == [4, 0, 2][site.file]
@@ -1379,8 +1344,8 @@ test "no site that's named is ever ignored" (sites: SiteOptions) with scenarios 
 }
 
 test "other options still repeat: the last value wins, and distances add up" with scenarios {
-  expect output_of("stall --seed 7 --seed 2 --far C 5ms --far C 15ms")
-    == output_of("stall --seed 2 --far C 20ms")
+  expect output_of("stall --seed 7 --seed 2 --far C 5ms --far C 15ms {short_run}")
+    == output_of("stall --seed 2 --far C 20ms {short_run}")
 }
 
 test "an urgent start goes before ordinary stops" with scenarios {
@@ -1486,12 +1451,12 @@ test "an order that's uncommitted at the end is late, though its deadline is to 
 
 test "a silent replica's last report still counts against the leader" with scenarios {
   later = "--cut C 8s 8.2s"
-  expect full_output_of("frame --cut B 3s 3.2s --cut B 3.4s 9s {later}").contains("B replaces A")
-  expect full_output_of("frame --cut B 3s 9s {later}").count(": 0 replacements") == 2
+  expect output_of("frame --cut B 3s 3.2s --cut B 3.4s 9s {later}").contains("B replaces A")
+  expect output_of("frame --cut B 3s 9s {later}").count(": 0 replacements") == 2
 }
 
 test "a framer that leads doesn't help to remove itself" with scenarios {
   options = "--from 0s --ceiling 5ms --cut C 0s 1h --duration 1s"
-  expect full_output_of("honest {options}").contains("B replaces A")
-  expect full_output_of("frame --faulty A {options}").count(": 0 replacements") == 2
+  expect output_of("honest {options}").contains("B replaces A")
+  expect output_of("frame --faulty A {options}").count(": 0 replacements") == 2
 }
