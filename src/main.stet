@@ -37,7 +37,7 @@ claim never uses Monitor.note_wait except [Replica.note_oldest_wait]
 // Every leader's blocks come from the one function that's proved to put urgent orders first.
 claim never uses Block.new except [Replica.propose]
 
-type Kind =
+pub type Kind =
   | stall   // the leader delays every proposal, but by less than the timeout
   | favor   // the leader delays one station's orders, and serves the rest at once
   | frame   // a follower accuses an honest leader, with invented timings
