@@ -1,6 +1,6 @@
-// These tests run the real main on a simulated machine.
-import server/scenarios { CommandResult }
-import ./end_to_end/command { output_of, run, short_run }
+// What's printed for each fault, and whether the leader keeps its place.
+import server/scenarios
+import ./command { output_of, short_run }
 
 test "a stall is shown with its votes and measurements, beside a timeout's result" with scenarios {
   output = output_of("stall {short_run}")
@@ -31,35 +31,6 @@ test "the framer's lie is shown, and the leader stays" with scenarios {
   expect output.contains("A leads to the end.") and not output.contains("voted")
 }
 
-test "a fork is given as the reason for a vote" with scenarios {
-  expect output_of("fork {short_run}").count("two conflicting proposals") == 3
-}
-
-test "the options choose who is faulty, distant or cut off" with scenarios {
-  expect output_of("crash {short_run}").contains("B replaces A")
-  expect output_of("crash --faulty c {short_run}").contains("A leads to the end.")
-  expect output_of("honest --far A 100ms {short_run}").contains("B replaces A")
-  expect output_of("honest --cut A 200ms 1s --log {short_run}").contains("  (B replaces A)\n")
-}
-
-table Mistake  | arguments: Str              | message: Str {
-  name         | "stall --faulty E"          | "--faulty must be A, B, C or D"
-  backward_cut | "stall --cut A 2s 1s"       | "--cut has to end after it starts"
-  no_interval  | "stall --order-interval 0s" | "--order-interval: has to be more than zero"
-  no_ceiling   | "stall --ceiling 0s"        | "--ceiling: has to be more than zero"
-}
-
-test "a wrong option is refused" with scenarios {
-  mistake = each(Mistake.all)
-  expect run(mistake.arguments)
-    == CommandResult { exit_code: 2, stderr: "stallwatch: {mistake.message} (see --help)\n" }
-}
-
-test "other options still repeat: the last value wins, and distances add up" with scenarios {
-  expect output_of("stall --seed 7 --seed 2 --far C 5ms --far C 15ms {short_run}")
-    == output_of("stall --seed 2 --far C 20ms {short_run}")
-}
-
 test "a silent replica's last report still counts against the leader" with scenarios {
   later = "--cut C 8s 8.2s"
   expect output_of("frame --cut B 3s 3.2s --cut B 3.4s 9s {later}").contains("B replaces A")
@@ -70,4 +41,8 @@ test "a framer that leads doesn't help to remove itself" with scenarios {
   options = "--from 0s --ceiling 5ms --cut C 0s 1h --duration 1s"
   expect output_of("honest {options}").contains("B replaces A")
   expect output_of("frame --faulty A {options}").count(": 0 replacements") == 2
+}
+
+test "a fork is given as the reason for a vote" with scenarios {
+  expect output_of("fork {short_run}").count("two conflicting proposals") == 3
 }
