@@ -142,3 +142,54 @@ test "a link that's down and a faulty follower don't stop the pumps" with scenar
   expect rows.map(row => row[1]) == ["111", "102", "99", "102", "111", "102", "99", "102"]
   expect rows.all(row => row[3].trim_suffix("ms").to_float() is some(worst) and worst <= 1000.0)
 }
+
+test "orders that are committed round a down link meet their deadline" with scenarios {
+  site = """
+    link B C down from 1s
+    order 1.501s intake start
+    order 2.101s intake stop
+    order 5.001s intake start
+    deadline intake 200ms
+
+    """
+
+  stdout = """
+    From 2.000s, D does nothing.
+
+    A leads to the end.
+
+      The reports that A held at the end:
+        from  ping A  ping B  ping C  ping D    fair  longest wait  for
+        A          -  10.0ms  10.0ms  10.0ms  40.0ms         0.0ms
+        B     10.0ms       -  10.0ms  10.0ms  40.0ms         0.0ms
+        C     10.0ms  10.0ms       -  10.0ms  40.0ms         0.0ms
+        D     10.0ms  10.0ms  10.0ms       -  40.0ms         9.0ms  intake #0 (start pump)
+      The limit is the second-highest fair turnaround: 40.0ms.
+      The turnaround is the second-lowest wait: 0.0ms.
+
+    With measured limits: 0 replacements
+        station    issued  committed  mean delay  worst delay
+        intake          3          3      80.7ms      109.0ms
+        reservoir       0          0           -            -
+        hilltop         0          0           -            -
+        harbor          0          0           -            -
+      Late at intake, with a deadline of 200ms: 0 of 3.
+
+    With only a timeout of 1s: 0 replacements
+        station    issued  committed  mean delay  worst delay
+        intake          3          3      80.7ms      109.0ms
+        reservoir       0          0           -            -
+        hilltop         0          0           -            -
+        harbor          0          0           -            -
+      Late at intake, with a deadline of 200ms: 0 of 3.
+
+    Committed orders
+      1. intake #0 (start pump)
+      2. intake #1 (stop pump)
+      3. intake #2 (start pump)
+
+    """
+
+  expect run_at_site("crash --faulty d --jitter 0 --duration 6s --log", site)
+    == CommandResult { stdout }
+}

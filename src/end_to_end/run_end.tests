@@ -7,6 +7,50 @@ test "orders that are never committed are reported" with scenarios {
     .contains("still uncommitted 60s after the stations stopped")
 }
 
+test "an outage that outlasts the run leaves its order uncommitted" with scenarios {
+  site = "\u{feff}order 1s harbor stop\ndeadline harbor 5m\n"  // The byte-order mark is ignored.
+  stdout = """
+    All four replicas are honest.
+
+    A leads to the end.
+
+      The reports that A held at the end:
+        from   ping A   ping B   ping C   ping D     fair  longest wait  for
+        A           -  unknown  unknown  unknown  unknown         0.0ms
+        B     unknown        -  unknown  unknown  unknown         0.0ms
+        C     unknown  unknown        -  unknown  unknown         0.0ms
+        D     unknown  unknown  unknown        -  unknown         0.0ms
+      The limit is the second-highest fair turnaround: unknown.
+      The turnaround is the second-lowest wait: 0.0ms.
+
+    With measured limits: 0 replacements
+        station    issued  committed  mean delay  worst delay
+        intake          0          0           -            -
+        reservoir       0          0           -            -
+        hilltop         0          0           -            -
+        harbor          1          0           -            -
+      1 order was still uncommitted 60s after the stations stopped.
+      Late at harbor, with a deadline of 300s: 1 of 1.
+        harbor #0 (stop pump), issued at 1.000s, was never committed.
+
+    With only a timeout of 1s: 0 replacements
+        station    issued  committed  mean delay  worst delay
+        intake          0          0           -            -
+        reservoir       0          0           -            -
+        hilltop         0          0           -            -
+        harbor          1          0           -            -
+      1 order was still uncommitted 60s after the stations stopped.
+      Late at harbor, with a deadline of 300s: 1 of 1.
+        harbor #0 (stop pump), issued at 1.000s, was never committed.
+
+    Committed orders
+
+    """
+
+  expect run_at_site("honest --jitter 0 --cut A 0s 80s --cut B 0s 80s --log", site)
+    == CommandResult { exit_code: 4, stdout }
+}
+
 test "votes that are on their way at the last commit still replace the leader" with scenarios {
   (_, closing) = output_of("honest --delay 100ms --ceiling 100ms").cut_text(" leads to the end.")
   expect closing is some(rest) and rest.count("voted at") < 3
