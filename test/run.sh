@@ -1,15 +1,12 @@
 #!/bin/sh
 # Runs the built program, $PROGRAM, in an empty folder.
 set -eu
-
-expect_text() {
-  grep -qF -- "$1" out || { echo "expected '$1', but got: $(cat out)"; exit 1; }
-}
+. "$(dirname "$0")/helpers"
 
 # Runs a scenario, in which every order has to be committed.
 simulate() {
   "$PROGRAM" "$@" > out
-  if grep -F uncommitted out; then exit 1; fi
+  expect_all_committed
 }
 
 for scenario in stall favor fork crash; do
@@ -39,7 +36,5 @@ expect_text 'With measured limits and a ceiling of 100ms: 1 replacement'
 # A ceiling that the network can't meet, for ten minutes.
 simulate frame --delay 300ms --timeout 5s --duration 10m --ceiling 100ms
 
-code=0
-"$PROGRAM" stall --loss 101 2> out || code=$?
-[ "$code" = 2 ]
+expect_exit 2 "$PROGRAM" stall --loss 101 2> out
 expect_text '--loss'

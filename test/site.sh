@@ -1,30 +1,13 @@
 #!/bin/sh
 # Runs the built program on the largest sites, and on real files.
 set -eu
-
-expect_text() {
-  grep -qF -- "$1" out || { echo "expected '$1', but got: $(head -n 50 out)"; exit 1; }
-}
-
-expect_exit() {
-  wanted=$1
-  shift
-  code=0
-  "$@" || code=$?
-  [ "$code" = "$wanted" ] || { echo "$*: exited with $code, not $wanted" >&2; exit 1; }
-}
-
-# The CPU seconds that twenty minutes take.
-seconds_with() {
-  ("$PROGRAM" stall --duration 20m "$@" > out; times) > used
-  awk 'NR == 2 { split($1, part, /[ms]/); print part[1] * 60 + part[2] }' used
-}
+. "$(dirname "$0")/helpers"
 
 # A day's readings, latest first. Each gives the default delay, so the runs do the same work.
 awk 'BEGIN { for (n = 99999; n >= 0; n--) print "link B C 5ms from " n * 864 "ms" }' > day.txt
-plain=$(seconds_with)
+plain=$(cpu_seconds run_for 20m stall)
 mv out plain
-day=$(seconds_with --site day.txt)
+day=$(cpu_seconds run_for 20m stall --site day.txt)
 cmp plain out
 awk "BEGIN { exit !($day < 3 * $plain) }" ||
   { echo "a run took ${plain}s, but ${day}s with a day's readings"; exit 1; }
