@@ -1,6 +1,6 @@
 // A run of each station's orders, with no gaps. Its copies share them, so one is cheap to send
 // again and again to a replica that never takes it.
-import ./orders { Counts, Order, Station, no_orders, station_count }
+import ./orders { Counts, Order, Station, no_orders, per_station, station_count }
 import ./trails { Trail }
 
 pub type Backlog {
@@ -48,9 +48,27 @@ pub fn Backlog.without(self, station: Station) -> Backlog {
   Backlog { runs, ends: @ends }
 }
 
+pub fn Backlog.only(self, station: Station) -> Backlog {
+  var runs = Backlog.new().runs
+  runs[Int(station)] = @runs[Int(station)]
+  Backlog { runs, ends: @ends }
+}
+
 // Station by station, and each station's in sequence.
 pub fn Backlog.list(self) -> List<Order> {
   claim every order: Order { result.has(order) == @has(order) }
 
   @runs.flat_map(run => run.list())
+}
+
+// Goes through backlogs that overlap, without spending time on what they repeat.
+pub type BacklogReader { ends: Counts = no_orders }
+
+pub fn BacklogReader.new() -> BacklogReader { BacklogReader {} }
+
+// The orders that are past the end of every backlog that it has read.
+pub fn BacklogReader.read_new(edit self, backlog: Backlog) -> List<Order> {
+  unread = backlog.beyond(@ends)
+  @ends = per_station(station => max(@ends[station], backlog.ends[station]))
+  unread.list()
 }

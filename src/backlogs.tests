@@ -1,4 +1,4 @@
-import ./orders { Issuer, per_station }
+import ./orders { Issuer }
 
 type Few = Int where 0 <= it <= 6
 
@@ -26,4 +26,18 @@ test "a backlog gives just the orders that are asked for, station by station" (
   })
 
   expect rest.list() == wanted and rest.is_empty() == wanted.is_empty()
+}
+
+test "a reader gives each of a station's orders once, though old backlogs keep coming" (
+  bursts: List<List<Station>>,
+  wanted: Station,
+) {
+  var issuer = Issuer.new(), backlog = Backlog.new(), reader = BacklogReader.new()
+  for stations in bursts {
+    earlier = backlog.only(wanted)
+    fresh = stations.map(station => issuer.issue(station))
+    for order in fresh { backlog.push(order) }
+    expect reader.read_new(backlog.only(wanted)) == fresh.filter(order => order.station == wanted)
+    expect reader.read_new(earlier).is_empty()
+  }
 }

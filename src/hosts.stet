@@ -1,5 +1,6 @@
 // The machines that run the replicas. A faulty one runs the honest rules too, but tampers with what
 // goes in and out, and signs what it likes with its own key.
+import ./backlogs { Backlog, BacklogReader }
 import ./cluster { ReplicaId, replica_count }
 import ./messages { Accusation, Envelope, Message }
 import ./monitor { Policy, Report, Wait }
@@ -25,10 +26,10 @@ pub type Host {
   pub readonly replica: Replica,
   pub readonly fault: Fault?,
   key: SigningKey,
-  twin: Replica? = none,  // The copy that leads a fork's other branch.
+  twin: Replica? = none,                            // The copy that leads a fork's other branch.
   held_orders: Deque<(Duration, Order)> = Deque(),  // Each with the time to release it.
-  backlog_read: Size = 0,  // How many of the victim's orders it has been through. They keep coming.
   held_envelopes: Deque<(Duration, Envelope)> = Deque(),
+  backlog_reader: BacklogReader = BacklogReader.new(),
 }
 
 pub fn Host.new(key: SigningKey, policy: Policy, fault: Fault?) -> Host {
@@ -41,11 +42,7 @@ pub fn Host.handle(edit self, input: Input, now: Duration) -> List<Envelope> {
   released = if input is :tick { @release(now) } else { [] }
   is_leader = @replica.is_leader()
   if not is_leader { @twin = none }
-
-  // A faulty leader won't hear of its own removal until it's a fact.
-  if is_leader and input is :message(_, :report(_, _) | :accusation(_) | :proposal(_, _)) {
-    return released
-  }
+  if is_leader and input.could_count_against_leader() { return released }
 
   released + match fault.misconduct {
     :stall(hold) if is_leader => @stall(hold, input, now)
@@ -55,6 +52,13 @@ pub fn Host.handle(edit self, input: Input, now: Duration) -> List<Envelope> {
     :crash => []
     :stall(_) | :favor(_, _) | :fork(_) | :frame => feed(edit @replica, input, now)
   }
+}
+
+// A faulty leader's replica follows the honest rules, so these could have it help to remove itself.
+// Reports could convict it, and accusations would be counted. Proposals are passed back to it by
+// its followers, so after a fork it would be shown both branches, and would expose them.
+fn Input.could_count_against_leader(self) -> Bool {
+  self is :message(_, :report(_, _) | :accusation(_) | :proposal(_, _))
 }
 
 fn feed(edit replica: Replica, input: Input, now: Duration) -> List<Envelope> {
@@ -103,11 +107,16 @@ fn Host.favor(
   input: Input,
   now: Duration,
 ) -> List<Envelope> {
-  for order in @read_orders(victim, input) {
-    if order.station == victim { @held_orders.push_back((now + hold, order)) }
+  split = input.split(victim)
+  for order in split.orders { @held_orders.push_back((now + hold, order)) }
+
+  // Peers send the held orders again at every heartbeat, and those copies would pile up.
+  if split.backlog is some(backlog) {
+    for order in @backlog_reader.read_new(backlog) { @held_orders.push_back((now + hold, order)) }
   }
 
-  feed_except(edit @replica, victim, input, now)
+  rest = split.rest else return []
+  feed(edit @replica, rest, now)
 }
 
 fn Host.fork(edit self, victim: Station, input: Input, now: Duration) -> List<Envelope> {
@@ -118,7 +127,8 @@ fn Host.fork(edit self, victim: Station, input: Input, now: Duration) -> List<En
 
   // If the twin learned what had been committed, it would stop sending its own blocks.
   if input is :message(_, :commit(_, _) | :decision(_, _)) { return main_branch }
-  main_branch + feed_except(edit twin, victim, input, now).filter(envelope => envelope.to == misled)
+  rest = input.split(victim).rest else return main_branch
+  main_branch + feed(edit twin, rest, now).filter(envelope => envelope.to == misled)
 }
 
 fn Host.frame(edit self, input: Input, now: Duration) -> List<Envelope> {
@@ -143,34 +153,24 @@ fn Host.frame(edit self, input: Input, now: Duration) -> List<Envelope> {
   envelopes
 }
 
-// The orders in an input, apart from those of the victim's that an earlier backlog had.
-fn Host.read_orders(edit self, victim: Station, input: Input) -> List<Order> {
-  match input {
-    :order(order) => [order]
-    :message(_, :orders(orders)) => orders
-    :message(_, :backlog(backlog)) => {
-      var known = backlog.ends
-      known[Int(victim)] = @backlog_read
-      @backlog_read = max(@backlog_read, backlog.ends[Int(victim)])
-      backlog.beyond(known).list()
-    }
-    else => []
-  }
+// An input with one station's orders taken out of it.
+type Split {
+  rest: Input?,              // None if the input was just one of those orders.
+  orders: List<Order> = [],  // Those that came from the station, or that a peer passed on.
+  backlog: Backlog? = none,  // Those that a peer sent again, which can be too many to list.
 }
 
-fn feed_except(
-  edit replica: Replica,
-  victim: Station,
-  input: Input,
-  now: Duration,
-) -> List<Envelope> {
-  match input {
-    :order(order) if order.station == victim => []
-    :message(from, :orders(orders)) => {
-      replica.receive(from, :orders(orders.filter(order => order.station != victim)), now)
+fn Input.split(self, station: Station) -> Split {
+  match self {
+    :order(order) if order.station == station => Split { rest: none, orders: [order] }
+    :message(from, :orders(orders)) => Split {
+      rest: Input.message(from, :orders(orders.filter(order => order.station != station))),
+      orders: orders.filter(order => order.station == station),
     }
-    :message(from, :backlog(backlog)) =>
-      replica.receive(from, :backlog(backlog.without(victim)), now)
-    else => feed(edit replica, input, now)
+    :message(from, :backlog(backlog)) => Split {
+      rest: Input.message(from, :backlog(backlog.without(station))),
+      backlog: backlog.only(station),
+    }
+    else => Split { rest: self }
   }
 }
