@@ -16,11 +16,12 @@ pub spec fn is_at_least(longest: Wait?, length: Duration) -> Bool {
   longest is some(wait) and wait.length >= length
 }
 
+fn is_recent(age: Duration) -> Bool { age <= wait_memory }
+
 // A wait that's over the limit has to stay until the farthest replica's report of it has come in,
 // which takes a round trip. One within the limit mustn't outlast the slow pings that excuse it.
-// One that's shorter than a recent wait would be hidden by it for good, and would only pile up.
-fn Wait.is_still_reported(self, age: Duration, limit: Duration, recent: Duration) -> Bool {
-  age <= wait_memory or (@length > limit and @length >= recent and age <= wait_memory + limit)
+fn Wait.is_still_reported(self, age: Duration, limit: Duration) -> Bool {
+  is_recent(age) or (@length > limit and age <= wait_memory + limit)
 }
 
 // What a replica tells the others that it has measured. A faulty one may have made it up.
@@ -153,26 +154,29 @@ pub fn Monitor.report(edit self, now: Duration) -> Report {
     if @policy is not :fixed(_) and liar != @id { @is_between_peers(result.fair, liar) }
   }
 
-  limit = @latest.limit()
-  recent = @longest_recent_wait(now)
-  @waits.retain(((noted_at, wait)) => wait.is_still_reported(now - noted_at, limit, recent))
-
+  @forget_old_waits(now)
   round_trips = per_replica(peer => @round_trip(peer))
+  Report { round_trips, fair: @fair_turnaround(round_trips), longest: @longest_wait() }
+}
+
+fn Monitor.fair_turnaround(self, round_trips: PerReplica) -> Duration {
   [_, next, across, previous] = per_replica(step => round_trips[(@id + step) % replica_count])
-  fair = match @policy {
+  match @policy {
     :measured | :capped(_) => thresholds.fair_turnaround([next, across, previous])
     :fixed(timeout) => timeout
   }
-
-  var waits = @waits.map(((_, wait)) => wait)
-  if @overdue is some(wait) { waits.insert(0, wait) }  // Of two equal waits, the first is shown.
-  Report { round_trips, fair, longest: waits.max_by(wait => wait.length) }
 }
 
-fn Monitor.longest_recent_wait(self, now: Duration) -> Duration {
-  var longest = 0s
-  for (noted_at, wait) in @waits {
-    if now - noted_at <= wait_memory { longest = max(longest, wait.length) }
+// Of two equal waits, it picks the overdue one, or else the one that was noted first.
+fn Monitor.longest_wait(self) -> Wait? {
+  claim every entry in @waits.items() { is_at_least(result, entry.1.length) }
+  claim if @overdue is some(wait) { is_at_least(result, wait.length) }
+  claim result == @overdue or any entry in @waits.items() { result == entry.1 }
+
+  var longest = @overdue
+  for (_, wait) in @waits {
+    if longest is some(earlier) and earlier.length >= wait.length { continue }
+    longest = wait
   }
 
   longest
@@ -252,4 +256,27 @@ pub fn Monitor.forget_waits(edit self) {
   @waits.clear()
   @overdue = none
   for edit report in @latest.reports { report.longest = none }
+}
+
+fn Monitor.forget_old_waits(edit self, now: Duration) {
+  limit = @latest.limit()
+  longest_recent = @longest_recent_wait(now)
+  @waits.retain(((noted_at, wait)) => {
+    age = now - noted_at
+
+    // This is only for speed, and changes no report. An old wait that's shorter than a recent one
+    // would be hidden by it for good, and under a long limit such waits would pile up.
+    if not is_recent(age) and wait.length < longest_recent { return false }
+
+    wait.is_still_reported(age, limit)
+  })
+}
+
+fn Monitor.longest_recent_wait(self, now: Duration) -> Duration {
+  var longest = 0s
+  for (noted_at, wait) in @waits {
+    if is_recent(now - noted_at) { longest = max(longest, wait.length) }
+  }
+
+  longest
 }
