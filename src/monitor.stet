@@ -1,6 +1,7 @@
 // One replica's watch on the leader: its own measurements, and the latest from each of the others.
 import ./cluster { ReplicaId, View, per_replica, replica_count }
-import ./orders { Order }
+import ./orders { Counts, Order }
+import ./receipts { Receipts }
 import ./thresholds { PerReplica, has_passed, turnaround_for, unknown }
 
 // A round trip is the slowest of this many pings.
@@ -238,13 +239,14 @@ pub fn Monitor.conviction(self) -> Measurements? {
   }
 }
 
-pub fn Monitor.set_ceiling_aside(edit self) {
-  proved require @overdue is none
+// Decides whether the ceiling is in force, which a commit or a new leader can change. If every
+// replica has had its turn and an order is still uncommitted, the network may be too slow for the
+// ceiling, and that mustn't stop any station's pump.
+pub fn Monitor.review_ceiling(edit self, receipts: Receipts, committed: Counts, view: View) {
+  proved require @overdue is none or not receipts.has_stuck_order(committed, view)
 
-  @latest.ceiling = none
+  @latest.ceiling = if receipts.has_stuck_order(committed, view) { none } else { @policy.ceiling() }
 }
-
-pub fn Monitor.restore_ceiling(edit self) { @latest.ceiling = @policy.ceiling() }
 
 // A new leader doesn't answer for the last one's waits.
 pub fn Monitor.forget_waits(edit self) {

@@ -89,8 +89,7 @@ fn Replica.on_decision(edit self, decision: Certificate<Commit>) {
   @note_oldest_wait()
   for settled in @ledger.head().height + 1..=height { _ = @term.ballots.swap_remove(settled) }
   @ledger.commit(decision, @tree)
-  committed = @tree.counts(@ledger.head())
-  if not @receipts.has_stuck_order(committed, @voter.view) { @monitor.restore_ceiling() }
+  @monitor.review_ceiling(@receipts, @tree.counts(@ledger.head()), @voter.view)
 
   // This replica won't vote on these blocks again, so the others may need the outcome from it.
   @broadcast(:decision(decision, Trail.new()))

@@ -29,11 +29,7 @@ fn Replica.on_replacement(edit self, mandate: Certificate<Accusation>) {
   handover = @voter.enter(mandate)
   @term = Term {}
   @monitor.forget_waits()
-
-  // If every replica has had its turn and an order is still uncommitted, the network may be too
-  // slow for the ceiling, and that mustn't stop any station's pump.
-  committed = @tree.counts(@ledger.head())
-  if @receipts.has_stuck_order(committed, @voter.view) { @monitor.set_ceiling_aside() }
+  @monitor.review_ceiling(@receipts, @tree.counts(@ledger.head()), @voter.view)
   @broadcast(:replacement(mandate))
   @broadcast(:handover(handover, @uncommitted(handover.statement.locked().block)))
   @on_handover(handover)
