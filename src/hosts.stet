@@ -107,7 +107,7 @@ fn Host.favor(
   input: Input,
   now: Duration,
 ) -> List<Envelope> {
-  split = input.split(victim)
+  split = input.split(victim) else return feed(edit @replica, input, now)
   for order in split.orders { @held_orders.push_back((now + hold, order)) }
 
   // Peers send the held orders again at every heartbeat, and those copies would pile up.
@@ -115,8 +115,7 @@ fn Host.favor(
     for order in @backlog_reader.read_new(backlog) { @held_orders.push_back((now + hold, order)) }
   }
 
-  rest = split.rest else return []
-  feed(edit @replica, rest, now)
+  split.feed_rest(edit @replica, now)
 }
 
 fn Host.fork(edit self, victim: Station, input: Input, now: Duration) -> List<Envelope> {
@@ -127,8 +126,12 @@ fn Host.fork(edit self, victim: Station, input: Input, now: Duration) -> List<En
 
   // If the twin learned what had been committed, it would stop sending its own blocks.
   if input is :message(_, :commit(_, _) | :decision(_, _)) { return main_branch }
-  rest = input.split(victim).rest else return main_branch
-  main_branch + feed(edit twin, rest, now).filter(envelope => envelope.to == misled)
+  other_branch = match input.split(victim) {
+    some(split) => split.feed_rest(edit twin, now)
+    none => feed(edit twin, input, now)
+  }
+
+  main_branch + other_branch.filter(envelope => envelope.to == misled)
 }
 
 fn Host.frame(edit self, input: Input, now: Duration) -> List<Envelope> {
@@ -160,7 +163,8 @@ type Split {
   backlog: Backlog? = none,  // Those that a peer sent again, which can be too many to list.
 }
 
-fn Input.split(self, station: Station) -> Split {
+// Returns none if the input has no way to bring that station's orders.
+fn Input.split(self, station: Station) -> Split? {
   match self {
     :order(order) if order.station == station => Split { rest: none, orders: [order] }
     :message(from, :orders(orders)) => Split {
@@ -171,6 +175,10 @@ fn Input.split(self, station: Station) -> Split {
       rest: Input.message(from, :backlog(backlog.without(station))),
       backlog: backlog.only(station),
     }
-    else => Split { rest: self }
+    else => none
   }
+}
+
+fn Split.feed_rest(self, edit replica: Replica, now: Duration) -> List<Envelope> {
+  if @rest is some(input) { feed(edit replica, input, now) } else { [] }
 }
