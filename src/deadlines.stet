@@ -13,15 +13,15 @@ spec fn is_on_time(service: Service, number: Int, deadline: Duration) -> Bool {
 // The numbers of a station's late orders, lowest first.
 pub fn late_orders(service: Service, deadline: Duration) -> List<Size> {
   // Every order that wasn't committed within the deadline is there once, and no other is.
-  claim every number in 0..service.issued_at.size {
+  claim every number in 0..service.issued.size {
     result.has(number) != is_on_time(service, number, deadline)
   }
 
-  claim every number in result { number < service.issued_at.size }
+  claim every number in result { number < service.issued.size }
   claim every at in 1..result.size { result[at - 1] < result[at] }
 
   var late = List<Size>()
-  for number in 0..service.issued_at.size {
+  for number in 0..service.issued.size {
     if service.delays.get(number) is some(delay) and delay <= deadline { continue }
     late.push(number)
   }
@@ -43,7 +43,7 @@ pub fn is_any_late(history: History, deadlines: Deadlines) -> Bool {
   claim result == any station in 0..station_count {
     service = history.service[station]
     deadlines[station] is some(deadline)
-      and any number in 0..service.issued_at.size { not is_on_time(service, number, deadline) }
+      and any number in 0..service.issued.size { not is_on_time(service, number, deadline) }
   }
 
   for station, service in history.service {

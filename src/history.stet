@@ -15,13 +15,11 @@ pub data Replacement {
   committed_before: Size,
 }
 
+pub data IssuedOrder { order: Order, at: Duration }
+
 // One station's orders by number, and how long each took until an honest replica first committed
-// it.
-pub data Service {
-  issued: List<Order> = [],
-  issued_at: List<Duration> = [],
-  delays: List<Duration> = [],
-}
+// it. They're committed in sequence, so those past the last delay are uncommitted.
+pub data Service { issued: List<IssuedOrder> = [], delays: List<Duration> = [] }
 
 pub type History {
   pub readonly orders: List<Order> = [],
@@ -36,12 +34,10 @@ pub type History {
 
 pub fn History.new() -> History { History {} }
 
-pub fn History.issued_count(self) -> Int { @service.sum(service => service.issued_at.size) }
+pub fn History.issued_count(self) -> Int { @service.sum(service => service.issued.size) }
 
 pub fn History.note_issued(edit self, order: Order, now: Duration) {
-  edit service = @service[Int(order.station)]
-  service.issued.push(order)
-  service.issued_at.push(now)
+  @service[Int(order.station)].issued.push(IssuedOrder { order, at: now })
 }
 
 // Call this once the stations have stopped and every honest replica has every order. Later reports
@@ -79,7 +75,7 @@ fn History.observe_ledger(edit self, id: ReplicaId, ledger: [Order], now: Durati
     if position == @orders.size {
       @orders.push(order)
       edit service = @service[Int(order.station)]
-      service.delays.push(now - service.issued_at[order.number])
+      service.delays.push(now - service.issued[order.number].at)
     } else if @orders[position] != order {
       fail Disagreement { replica: id, position }
     }

@@ -170,7 +170,7 @@ fn service_section(title: Str, history: History, deadlines: Deadlines) -> Text {
 
 fn lateness_lines(station: Station, service: Service, deadline: Duration) -> Text {
   late = worst_first(service, late_orders(service, deadline))
-  share = "{late.size} of {service.issued_at.size}"
+  share = "{late.size} of {service.issued.size}"
   var lines = "  Late at {station.name}, with a deadline of {deadline}: {share}.\n"
   for number in late.first_items(most_late_orders_shown) {
     fate = match service.delays.get(number) {
@@ -178,15 +178,15 @@ fn lateness_lines(station: Station, service: Service, deadline: Duration) -> Tex
       none => "was never committed"
     }
 
-    at = moment(service.issued_at[number])
-    lines.add("    {service.issued[number]}, issued at {at}, {fate}.\n")
+    issued = service.issued[number]
+    lines.add("    {issued.order}, issued at {moment(issued.at)}, {fate}.\n")
   }
 
   lines
 }
 
 fn service_row(station: Station, service: Service) -> List<Text> {
-  counts: List<Text> = [station.name, "{service.issued_at.size}", "{service.delays.size}"]
+  counts: List<Text> = [station.name, "{service.issued.size}", "{service.delays.size}"]
   worst = service.delays.max() else return counts + ["-", "-"]
   var total = 0s
   for delay in service.delays { total += delay }

@@ -1,6 +1,7 @@
 import ./monitor { Report, Wait }
 import ./network { Conditions }
 import ./orders { Issuer }
+import ./samples { service_with }
 import ./simulation { run }
 
 test "the table shows each report, and the two figures that come from them" {
@@ -50,7 +51,7 @@ test limit_line_for {
 }
 
 test "a station's row has its mean and worst delays" {
-  service = Service { issued_at: [0s, 1s, 2s], delays: [10ms, 25ms] }
+  service = service_with(issued_at: [0s, 1s, 2s], delays: [10ms, 25ms])
   expect service_row(:intake, service) == ["intake", "3", "2", "17.5ms", "25.0ms"]
   expect service_row(:intake, Service {}) == ["intake", "0", "0", "-", "-"]
 }

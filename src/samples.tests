@@ -1,7 +1,9 @@
-// The parts of messages for tests, made with whichever keys they need.
+// Values for tests. The parts of messages are made with whichever keys they need.
 import ./blocks { Block, BlockId }
 import ./cluster { ReplicaId, View, leader_of }
+import ./history { IssuedOrder, Service }
 import ./messages { Handover, Prepare, Proposal }
+import ./orders { Issuer }
 import ./signatures { Certificate, Signed, Tally, issue_key }
 import ./trails { Trail }
 
@@ -23,4 +25,9 @@ pub fn trail_of(blocks: [Block]) -> Trail<Block> {
   var trail = Trail<Block>.new()
   for block in blocks { trail.push(block) }
   trail
+}
+
+pub fn service_with(issued_at: [Duration], delays: [Duration]) -> Service {
+  var issuer = Issuer.new()
+  Service { issued: issued_at.map(at => IssuedOrder { order: issuer.issue(:intake), at }), delays }
 }

@@ -1,6 +1,7 @@
 import ./blocks { Block }
 import ./cluster { per_replica }
 import ./deadlines { late_orders }
+import ./history { Service }
 import ./hosts { Misconduct }
 import ./links { LinkEntry, LinkState }
 import ./network { Outage, Percent }
@@ -14,9 +15,11 @@ fn expect_complete(history: History, faulty: ReplicaId? = none) {
 
   for station in Station.all {
     numbers = history.orders.filter(order => order.station == station).map(order => order.number)
-    expect numbers == List.filled_by(history.service[Int(station)].issued_at.size, at => at)
+    expect numbers == List.filled_by(history.service[Int(station)].issued.size, at => at)
   }
 }
+
+fn Service.issue_times(self) -> List<Duration> { @issued.map(issued => issued.at) }
 
 type Millis = Int where 0 <= it <= 200
 
@@ -40,8 +43,8 @@ test "a seed repeats its run" {
 test "the run with a timeout gets the same orders at the same times" {
   scenario = scenario_with(:stall(900ms), seed: 1)
   timed = run(Scenario { ..scenario, policy: :fixed(1s) })
-  expect timed.service.map(service => service.issued_at)
-    == run(scenario).service.map(service => service.issued_at)
+  expect timed.service.map(service => service.issued)
+    == run(scenario).service.map(service => service.issued)
 }
 
 test "the faulty replica's own ledger is left out of the history" {
@@ -364,7 +367,7 @@ test "a liar can't use a low ceiling to hold one station back while the others s
 
   expect world.history.replacements.size >= 4
   for service in world.history.service {
-    expect service.delays.size >= service.issued_at.count(at => at <= 5s)
+    expect service.delays.size >= service.issued.count(issued => issued.at <= 5s)
     expect service.delays.all(delay => delay < 5s)
   }
 }
@@ -427,7 +430,7 @@ test "a site's orders are the only ones, and each is committed once, as it was i
 
     committed = history.orders.filter(order => order.station == station)
     expect committed.map(order => order.action) == actions
-    expect history.service[Int(station)].issued_at == times
+    expect history.service[Int(station)].issue_times() == times
   }
 }
 
@@ -575,8 +578,8 @@ test "marking orders as urgent changes no delay, no vote and no leader" (
   plain = run(scenario.unmarked())
   expect_complete(marked, faulty: replica)
   expect marked.replacements == plain.replacements
-  expect marked.service.map(service => (service.issued_at, service.delays))
-    == plain.service.map(service => (service.issued_at, service.delays))
+  expect marked.service.map(service => (service.issue_times(), service.delays))
+    == plain.service.map(service => (service.issue_times(), service.delays))
   expect marked.charges.map(((id, charge)) => (id, charge.at, charge.offense))
     == plain.charges.map(((id, charge)) => (id, charge.at, charge.offense))
 
