@@ -27,8 +27,10 @@ pub type History {
   pub readonly replacements: List<Replacement> = [],
   pub readonly charges: List<(ReplicaId, Charge)> = [],  // In the order that they were made.
   pub readonly ledger_sizes: [Size; replica_count] = [0; replica_count],
-  pub readonly last_measurements: (ReplicaId, Measurements)? = none,  // Until the run is settled.
-  is_settled: Bool = false,
+  // Until the run is settled.
+  // The last that were seen before the cluster fell idle, or the run ended.
+  pub readonly last_busy_measurements: (ReplicaId, Measurements)? = none,
+  is_idle: Bool = false,
   charges_seen: [Size; replica_count] = [0; replica_count],
 }
 
@@ -42,14 +44,14 @@ pub fn History.note_issued(edit self, order: Order, now: Duration) {
 
 // Call this once the stations have stopped and every honest replica has every order. Later reports
 // would show no waits, so they aren't kept.
-pub fn History.note_settled(edit self) { @is_settled = true }
+pub fn History.note_idle(edit self) { @is_idle = true }
 
 // Call this after each step that an honest replica takes.
 pub fn History.observe(edit self, replica: Replica, now: Duration) {
   id = replica.id()
   for charge in replica.charges[@charges_seen[id]..] { @charges.push((id, charge)) }
   @charges_seen[id] = replica.charges.size
-  if not @is_settled { @last_measurements = (id, replica.measurements()) }
+  if not @is_idle { @last_busy_measurements = (id, replica.measurements()) }
 
   if replica.mandate() is some(votes) and votes.statement.view >= @replacements.size {
     view = votes.statement.view

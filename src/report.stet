@@ -104,7 +104,8 @@ fn closing_section(history: History) -> Text {
   charges = history.charges.filter(((_, charge)) => charge.view == view)
   if not charges.is_empty() { section.add("  It takes three votes to remove a leader.\n") }
   for (id, charge) in charges { section.add(vote_line(id, charge)) }
-  if history.replacements.is_empty() and history.last_measurements is some((id, measurements)) {
+  if history.replacements.is_empty()
+      and history.last_busy_measurements is some((id, measurements)) {
     section.add("\n" + measurements_table(id, measurements, "at the end"))
   }
 

@@ -57,7 +57,7 @@ pub fn run(scenario: Scenario) -> History {
   stop = max(scenario.length, world.agenda.last()?.at else 0s)
   while world.next_event() is some(next) and next.at <= stop + grace_period {
     // The run goes on, since a leader may yet be judged for the orders that have been committed.
-    if next.at > stop and world.is_settled() { world.history.note_settled() }
+    if next.at > stop and world.has_committed_every_order() { world.history.note_idle() }
     world.handle(next.event, next.at)
   }
 
@@ -145,7 +145,7 @@ fn World.step(edit self, id: ReplicaId, input: Input, now: Duration) {
   if @hosts[id].fault is none { @history.observe(@hosts[id].replica, now) }
 }
 
-fn World.is_settled(self) -> Bool {
+fn World.has_committed_every_order(self) -> Bool {
   issued = @history.issued_count()
   @hosts.all(host => host.fault is not none or host.replica.ledger.orders.size == issued)
 }

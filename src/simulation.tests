@@ -469,7 +469,7 @@ test "a run has every vote and replacement up to a minute after the stations sto
   }
 }
 
-test "the delays and the last reports are those from when every honest replica had every order" (
+test "the delays and the reports shown are from when every honest replica had every order" (
   orders: Orders,
   hold: Millis,
   cut: (ReplicaId, Tenths),
@@ -485,7 +485,7 @@ test "the delays and the last reports are those from when every honest replica h
 
   history = run(scenario)
   expect history.service == world.history.service
-  expect history.last_measurements == world.history.last_measurements
+  expect history.last_busy_measurements == world.history.last_busy_measurements
 }
 
 test "the stations stop at the duration or the last order, whichever is later" {
@@ -619,7 +619,7 @@ test "every leader puts the urgent orders first, even a faulty one" (
 ) {
   var world = World.new(marked_scenario(conduct, replica, orders, readings, seed))
   var seen = Set<Order>()
-  while not world.is_settled() or not world.agenda.is_empty() {
+  while not world.has_committed_every_order() or not world.agenda.is_empty() {
     next = world.next_event() else panic("each replica's next tick is always queued")
     expect next.at < grace_period
     if next.event is :input(_, :message(_, :proposal(_, blocks))) {
