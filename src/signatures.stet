@@ -1,5 +1,5 @@
-// Simulated signatures. Only the holder of a replica's Key can make a Signed value in its name, and
-// only a quorum of those can make a Certificate. Anyone can pass either one on.
+// Simulated signatures. Only the holder of a replica's SigningKey can make a Signed value in its
+// name, and only a quorum of those can make a Certificate. Anyone can pass either one on.
 import ./cluster { ReplicaId, quorum, replica_count }
 
 pub type SigningKey { pub readonly owner: ReplicaId }

@@ -1,5 +1,10 @@
 // The sequence of the orders that a leader proposes together.
-import ./orders { Counts, Order, no_orders, station_count }
+import ./orders { Order, station_count }
+
+// A position in a batch for each station.
+type Positions = [Size; station_count]
+
+const batch_start: Positions = [0; station_count]
 
 // Moves the urgent orders to the front. Each takes its station's earlier orders along, since a stop
 // that passed a start would leave the pump running.
@@ -45,7 +50,7 @@ pub fn urgent_first(batch: [Order]) -> List<Order> {
       front == urgent_in(batch[..at]) and rest == ordinary_in(batch[..at])
     }
 
-    invariant if ends == no_orders { front.is_empty() and rest == batch[..at] }
+    invariant if ends == batch_start { front.is_empty() and rest == batch[..at] }
 
     if at < ends[Int(order.station)] { front.push(order) } else { rest.push(order) }
   }
@@ -54,7 +59,7 @@ pub fn urgent_first(batch: [Order]) -> List<Order> {
 }
 
 // For each station, the position after its last urgent order, or 0 if it has none.
-fn urgent_ends(batch: [Order]) -> Counts {
+fn urgent_ends(batch: [Order]) -> Positions {
   claim every at, order in batch {
     if order.is_urgent { at < result[Int(order.station)] }
   }
@@ -64,7 +69,7 @@ fn urgent_ends(batch: [Order]) -> Counts {
       or (end <= batch.size and batch[end - 1].is_urgent and Int(batch[end - 1].station) == station)
   }
 
-  var ends = no_orders
+  var ends = batch_start
   for at, order in batch {
     if order.is_urgent { ends[Int(order.station)] = at + 1 }
   }
