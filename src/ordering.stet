@@ -60,18 +60,22 @@ fn Replica.on_prepare(edit self, vote: Signed<Prepare>) {
   if not @is_open(view, block) { return }
   edit ballots = @term.ballots.get_or_insert(block.height, Ballots {})
   ballots.prepares.add(vote)
-  if ballots.prepares.certificate(vote.statement) is some(prepared) { @on_prepared(prepared) }
+  if ballots.prepares.certificate(vote.statement) is some(prepared) { @vote_to_commit(prepared) }
 }
 
-fn Replica.on_prepared(edit self, prepared: Certificate<Prepare>) {
-  Prepare { view, block } = prepared.statement
-  if not @is_open(view, block) { return }
-  edit ballots = @term.ballots.get_or_insert(block.height, Ballots {})
-  has_voted = ballots.commits.signers_of(Commit { view, block })[@key.owner]
-  if has_voted or not @tree.has(block) { return }
+fn Replica.vote_to_commit(edit self, prepared: Certificate<Prepare>) {
+  if not @owes_commit_vote(prepared.statement.view, prepared.statement.block) { return }
   own = @voter.commit(prepared)
   @broadcast(:commit(own, none))
   @on_commit(own)
+}
+
+// Once a quorum has prepared a block, a replica that has the block votes once to commit it.
+fn Replica.owes_commit_vote(self, view: View, block: BlockId) -> Bool {
+  if not @is_open(view, block) { return false }
+  has_voted = @term.ballots.get(block.height) is some(ballots)
+    and ballots.commits.signers_of(Commit { view, block })[@id()]
+  not has_voted and @tree.has(block)
 }
 
 fn Replica.on_commit(edit self, vote: Signed<Commit>) {

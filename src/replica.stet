@@ -205,7 +205,7 @@ pub fn Replica.receive(
     }
     :prepare(vote) => @on_prepare(vote)
     :commit(vote, lock) => {
-      if lock is some(prepared) and @has_silent_peer() { @on_prepared(prepared) }
+      if lock is some(prepared) and @has_silent_peer() { @vote_to_commit(prepared) }
       @on_commit(vote)
     }
     :decision(decision, blocks) => if @obtain(from, decision.statement.block, blocks) {
