@@ -17,6 +17,8 @@ pub fn Backlog.new() -> Backlog {
   Backlog { runs: [Trail.new(), Trail.new(), Trail.new(), Trail.new()] }
 }
 
+pub spec fn Backlog.run_of(self, station: Int) -> [Order] { @runs[station].items() }
+
 pub spec fn Backlog.has(self, order: Order) -> Bool { @runs[Int(order.station)].items().has(order) }
 
 pub fn Backlog.is_empty(self) -> Bool { @runs.all(run => run.size == 0) }

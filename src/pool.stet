@@ -6,10 +6,16 @@ pub data Arrival { order: Order, at: Duration }
 
 pub type Pool {
   pub readonly arrivals: [List<Arrival>; station_count],  // By station, and then by number.
-  backlog: Backlog = Backlog.new(),                       // The same orders, for messages to share.
+  backlog: Backlog = Backlog.new(),  // For messages to share. It can't find an order by number.
   early: Map<(Station, Size), Order> = Map(),
 }
   claim every list in @arrivals { is_oldest_first(list) }
+  // The backlog has just the orders that have arrived, in the same sequence.
+  claim every station, list in @arrivals {
+    @backlog.ends[station] == list.size
+      and @backlog.run_of(station) == list.map(arrival => arrival.order)
+  }
+  claim every key, order in @early { key == (order.station, order.number) }
 
 spec fn is_oldest_first(arrivals: [Arrival]) -> Bool {
   every later in 0..arrivals.size {
