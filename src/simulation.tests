@@ -21,6 +21,25 @@ fn expect_complete(history: History, faulty: ReplicaId? = none) {
 
 fn Service.issue_times(self) -> List<Duration> { @issued.map(issued => issued.at) }
 
+// Handles the events that are due by a time, but stops as soon as `is_done`. Each event goes
+// through `intercept` first, which may change it, or drop it by returning none.
+fn World.run_until(
+  edit self,
+  until: Duration,
+  is_done: fn(World) -> Bool = is_never_done,
+  intercept: fn(Event) -> Event? = unchanged,
+) {
+  while not is_done(self) {
+    next = @next_event() else panic("each replica's next tick is always queued")
+    if next.at > until { return @queue.push(next, is_due_before) }
+    if intercept(next.event) is some(event) { @handle(event, next.at) }
+  }
+}
+
+fn is_never_done(_world: World) -> Bool { false }
+
+fn unchanged(event: Event) -> Event? { event }
+
 type Millis = Int where 0 <= it <= 200
 
 test "an honest leader stays, whatever the delay and jitter" (
@@ -127,13 +146,6 @@ test "a distant replica shelters a staller, but not from a ceiling" (seed: u32) 
   expect capped.replacements.map(replacement => replacement.voters) == [[false, true, true, true]]
   expect capped.charges.all(((_, charge)) => charge.grounds.limit() == 100ms)
   expect_complete(capped, faulty: 0)
-}
-
-fn World.run_until(edit self, until: Duration) {
-  while @next_event() is some(next) {
-    if next.at > until { return @queue.push(next, is_due_before) }
-    @handle(next.event, next.at)
-  }
 }
 
 // Runs a cluster in which just one order is issued, and goes on after it's committed.
@@ -357,13 +369,10 @@ test "a liar can't use a low ceiling to hold one station back while the others s
     seed,
   })
 
-  while world.next_event() is some(next) and next.at <= 10s {
-    if next.event is :input(id, input) and id == liar {
-      if without_hilltop(input) is some(heard) { world.step(id, heard, next.at) }
-    } else {
-      world.handle(next.event, next.at)
-    }
-  }
+  world.run_until(10s, intercept: event => match event {
+    :input(id, input) if id == liar => Event.input(id, try without_hilltop(input))
+    else => event
+  })
 
   expect world.history.replacements.size >= 4
   for service in world.history.service {
@@ -477,11 +486,9 @@ test "the delays and the reports shown are from when every honest replica had ev
   scenario = late_scenario(orders, hold, cut)
   var world = World.new(scenario)
   world.run_until(scenario.length)
-  while world.hosts[1..].any(host => host.replica.ledger.orders.size < orders.size) {
-    next = world.next_event() else panic("each replica's next tick is always queued")
-    if next.at > scenario.length + 60s { break }
-    world.handle(next.event, next.at)
-  }
+  world.run_until(scenario.length + 60s, is_done: so_far => {
+    so_far.hosts[1..].all(host => host.replica.ledger.orders.size >= orders.size)
+  })
 
   history = run(scenario)
   expect history.service == world.history.service
@@ -610,6 +617,10 @@ fn expected_sequence(batch: [Order]) -> List<Order> {
   sequence
 }
 
+fn is_finished(world: World) -> Bool {
+  world.agenda.is_empty() and world.has_committed_every_order()
+}
+
 test "every leader puts the urgent orders first, even a faulty one" (
   seed: u32,
   conduct: Conduct,
@@ -619,18 +630,17 @@ test "every leader puts the urgent orders first, even a faulty one" (
 ) {
   var world = World.new(marked_scenario(conduct, replica, orders, readings, seed))
   var seen = Set<Order>()
-  while not world.has_committed_every_order() or not world.agenda.is_empty() {
-    next = world.next_event() else panic("each replica's next tick is always queued")
-    expect next.at < grace_period
-    if next.event is :input(_, :message(_, :proposal(_, blocks))) {
+  world.run_until(grace_period - 1us, is_done: is_finished, intercept: event => {
+    if event is :input(_, :message(_, :proposal(_, blocks))) {
       for block in blocks.list() {
         expect block.orders.value == expected_sequence(block.orders.value)
         seen.extend(block.orders.value)
       }
     }
 
-    world.handle(next.event, next.at)
-  }
+    event
+  })
 
+  expect is_finished(world)
   expect seen.size == orders.size
 }
