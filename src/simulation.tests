@@ -6,6 +6,74 @@ import ./hosts { Misconduct }
 import ./links { LinkEntry, LinkState }
 import ./network { Outage, Percent }
 
+// What the tests draw.
+type Millis = Int where 0 <= it <= 200
+type Tenths = Int where 0 <= it <= 15
+type Onset = Int where 0 <= it <= 1000  // In milliseconds.
+type Burst = Int where 0 <= it <= 3  // There are few, so that orders are often proposed together.
+type Loss = Int where 0 <= it <= 40
+type Follower = Int where 1 <= it < replica_count
+type ReplicaPair = (ReplicaId, ReplicaId) where it.0 != it.1
+type FaultKind = stall | favor | fork | frame | crash
+type Outages = List<(ReplicaId, Tenths, Tenths)> where it.size <= 4
+type Readings = List<(ReplicaId, ReplicaId, Tenths, Millis?)> where it.size <= 8
+type Orders = List<(Tenths, Station, Action)> where 1 <= it.size <= 12
+type MarkedOrders = List<(Burst, Station, Action, Bool)> where 1 <= it.size <= 16
+
+// What goes wrong at a site: one replica's fault, and links that change.
+type Trouble { seed: u32, kind: FaultKind, faulty: ReplicaId, readings: Readings }
+
+table FaultKind.misconduct(self) -> Misconduct {
+  :stall => :stall(1h)
+  :favor => :favor(:hilltop, 1h)
+  :fork  => :fork(:hilltop)
+  :frame => :frame
+  :crash => :crash
+}
+
+// Every link is up again from 2s.
+fn links_from(readings: Readings) -> List<LinkEntry> {
+  var links = List<LinkEntry>()
+  for (one, other, from, delay) in readings {
+    state: LinkState = if delay is some(length) { :up(length * 1ms) } else { :down }
+    links.push(LinkEntry { one, other, state, from: from * 100ms })
+    if state is :down {
+      links.push(LinkEntry { one, other, state: :up(40ms), from: 2s })
+    }
+  }
+
+  links
+}
+
+fn listed(orders: Orders) -> List<ListedOrder> {
+  orders.map(((tenth, station, action)) => ListedOrder { at: tenth * 100ms, station, action })
+}
+
+fn listed_in_bursts(orders: MarkedOrders) -> List<ListedOrder> {
+  orders.map(((burst, station, action, is_urgent)) => {
+    ListedOrder { at: burst * 300ms, station, action, is_urgent }
+  })
+}
+
+fn scenario_with(misconduct: Misconduct, seed: Int, replica: ReplicaId = 0) -> Scenario {
+  Scenario { fault: Fault { replica, misconduct, from: 500ms }, length: 2s, seed }
+}
+
+fn site_scenario(
+  trouble: Trouble,
+  orders: [ListedOrder],
+  policy: Policy,
+  loss: Loss = 0,
+) -> Scenario {
+  Scenario {
+    ..scenario_with(trouble.kind.misconduct(), trouble.seed, trouble.faulty),
+    policy,
+    conditions: Conditions { links: links_from(trouble.readings), loss },
+    length: 1s,
+    listed_orders: orders,
+  }
+}
+
 // Every order was committed by each honest replica, once, and in its station's sequence.
 fn expect_complete(history: History, faulty: ReplicaId? = none) {
   expect history.issued_count() > 0
@@ -17,6 +85,10 @@ fn expect_complete(history: History, faulty: ReplicaId? = none) {
     numbers = history.orders.filter(order => order.station == station).map(order => order.number)
     expect numbers == List.filled_by(history.service[Int(station)].issued.size, at => at)
   }
+}
+
+fn slowest(history: History, station: Station) -> Duration {
+  history.service[Int(station)].delays.max() else panic("every station issues orders")
 }
 
 fn Service.issue_times(self) -> List<Duration> { @issued.map(issued => issued.at) }
@@ -40,7 +112,14 @@ fn is_never_done(_world: World) -> Bool { false }
 
 fn unchanged(event: Event) -> Event? { event }
 
-type Millis = Int where 0 <= it <= 200
+// Runs a cluster in which just one order is issued, and goes on after it's committed.
+fn run_one_order(scenario: Scenario, station: Station, at: Duration, until: Duration) -> History {
+  var world = World.new(Scenario { ..scenario, length: 0s })
+  world.schedule(at, :issue(station))
+  world.run_until(until)
+
+  world.history
+}
 
 test "an honest leader stays, whatever the delay and jitter" (
   seed: u32,
@@ -101,14 +180,6 @@ test "a run ends even if nothing gets through" {
   expect history.issued_count() > 0 and history.orders.is_empty()
 }
 
-fn scenario_with(misconduct: Misconduct, seed: Int, replica: ReplicaId = 0) -> Scenario {
-  Scenario { fault: Fault { replica, misconduct, from: 500ms }, length: 2s, seed }
-}
-
-fn slowest(history: History, station: Station) -> Duration {
-  history.service[Int(station)].delays.max() else panic("every station issues orders")
-}
-
 test "a stalling leader dodges a timeout, but not the measurements" (seed: u32) {
   scenario = scenario_with(:stall(900ms), seed)
   timed = run(Scenario { ..scenario, policy: :fixed(1s) })
@@ -146,15 +217,6 @@ test "a distant replica shelters a staller, but not from a ceiling" (seed: u32) 
   expect capped.replacements.map(replacement => replacement.voters) == [[false, true, true, true]]
   expect capped.charges.all(((_, charge)) => charge.grounds.limit() == 100ms)
   expect_complete(capped, faulty: 0)
-}
-
-// Runs a cluster in which just one order is issued, and goes on after it's committed.
-fn run_one_order(scenario: Scenario, station: Station, at: Duration, until: Duration) -> History {
-  var world = World.new(Scenario { ..scenario, length: 0s })
-  world.schedule(at, :issue(station))
-  world.run_until(until)
-
-  world.history
 }
 
 test "one order that's held too long costs the leader its place, however far apart the rest are" (
@@ -228,11 +290,7 @@ test "a follower can't frame the leader, though a distant replica is over the ce
   expect_complete(history, faulty: 3)
 }
 
-type Link = (ReplicaId, ReplicaId) where it.0 != it.1
-type Follower = Int where 1 <= it < replica_count
-type Onset = Int where 0 <= it <= 1000  // In milliseconds.
-
-fn expect_prompt_despite(link: Link, down_from: Duration, fault: Fault, seed: Int) {
+fn expect_prompt_despite(link: ReplicaPair, down_from: Duration, fault: Fault, seed: Int) {
   links: List<LinkEntry> = [LinkEntry { one: link.0, other: link.1, state: :down, from: down_from }]
   policy = each(Policy.measured, :fixed(1s))
   history = run(Scenario { policy, fault, conditions: Conditions { links }, length: 2s, seed })
@@ -242,14 +300,14 @@ fn expect_prompt_despite(link: Link, down_from: Duration, fault: Fault, seed: In
 }
 
 test "with any link down and any follower faulty, the leader stays and no order takes a second" {
-  link: Link = each((0, 1), (0, 2), (0, 3), (1, 2), (1, 3), (2, 3))
+  link: ReplicaPair = each((0, 1), (0, 2), (0, 3), (1, 2), (1, 3), (2, 3))
   fault = Fault { replica: each(1, 2, 3), misconduct: each(Misconduct.crash, :frame), from: 500ms }
   expect_prompt_despite(link, down_from: each(0s, 1s), fault, seed: 1)
 }
 
 test "that holds whenever the link and the follower fail" (
   seed: u32,
-  link: Link,
+  link: ReplicaPair,
   link_fails: Onset,
   liar: Follower,
   liar_fails: Onset,
@@ -262,7 +320,7 @@ test "that holds whenever the link and the follower fail" (
 // The timeout is long, so that these networks don't cost the leader its place.
 test "a down link and a faulty follower don't stop the pumps on a slow or lossy network either" (
   seed: u32,
-  link: Link,
+  link: ReplicaPair,
   liar: Follower,
   distances: [Millis; replica_count],
   loss: Loss,
@@ -305,22 +363,9 @@ test "the other three go on after a crash, though losses left one with a lock on
   expect_complete(history, faulty: 1)
 }
 
-type Conduct = stall | favor | fork | frame | crash
-type Loss = Int where 0 <= it <= 40
-type Tenths = Int where 0 <= it <= 15
-type Outages = List<(ReplicaId, Tenths, Tenths)> where it.size <= 4
-
-table Conduct.misconduct(self) -> Misconduct {
-  :stall => :stall(1h)
-  :favor => :favor(:hilltop, 1h)
-  :fork  => :fork(:hilltop)
-  :frame => :frame
-  :crash => :crash
-}
-
 test "every order is committed in one position, whatever the fault, loss, outages and ceiling" (
   seed: u32,
-  conduct: Conduct,
+  kind: FaultKind,
   replica: ReplicaId,
   distances: [Millis; replica_count],
   loss: Loss,
@@ -333,7 +378,7 @@ test "every order is committed in one position, whatever the fault, loss, outage
 
   extra_delays = per_replica(id => distances[id] * 1ms)
   conditions = Conditions { extra_delays, jitter: 100, loss, outages }
-  scenario = Scenario { ..scenario_with(conduct.misconduct(), seed, replica), conditions }
+  scenario = Scenario { ..scenario_with(kind.misconduct(), seed, replica), conditions }
   expect_complete(run(scenario), faulty: replica)
   capped = Scenario { ..scenario, policy: :capped(ceiling * 1ms + 1us) }
   expect_complete(run(capped), faulty: replica)
@@ -381,52 +426,14 @@ test "a liar can't use a low ceiling to hold one station back while the others s
   }
 }
 
-type Orders = List<(Tenths, Station, Action)> where 1 <= it.size <= 12
-type Readings = List<(ReplicaId, ReplicaId, Tenths, Millis?)> where it.size <= 8
-
-// Every link is up again from 2s.
-fn links_from(readings: Readings) -> List<LinkEntry> {
-  var links = List<LinkEntry>()
-  for (one, other, from, delay) in readings {
-    state: LinkState = if delay is some(length) { :up(length * 1ms) } else { :down }
-    links.push(LinkEntry { one, other, state, from: from * 100ms })
-    if state is :down {
-      links.push(LinkEntry { one, other, state: :up(40ms), from: 2s })
-    }
-  }
-
-  links
-}
-
-fn site_scenario(
-  conduct: Conduct,
-  replica: ReplicaId,
-  orders: Orders,
-  readings: Readings,
-  seed: Int,
-) -> Scenario {
-  Scenario {
-    fault: Fault { replica, misconduct: conduct.misconduct(), from: 500ms },
-    conditions: Conditions { links: links_from(readings) },
-    length: 1s,
-    listed_orders: orders.map(((at, station, action)) => {
-      ListedOrder { at: at * 100ms, station, action }
-    }),
-    seed,
-  }
-}
-
 test "a site's orders are the only ones, and each is committed once, as it was issued" (
-  seed: u32,
-  conduct: Conduct,
-  replica: ReplicaId,
+  trouble: Trouble,
   orders: Orders,
-  readings: Readings,
   ceiling: Millis?,
 ) {
   policy: Policy = if ceiling is some(most) { :capped(most * 1ms + 1us) } else { :measured }
-  history = run(Scenario { ..site_scenario(conduct, replica, orders, readings, seed), policy })
-  expect_complete(history, faulty: replica)
+  history = run(site_scenario(trouble, listed(orders), policy))
+  expect_complete(history, trouble.faulty)
   for station in Station.all {
     var times = List<Duration>(), actions = List<Action>()
     for tenth in 0..=15 {
@@ -453,9 +460,7 @@ fn late_scenario(orders: Orders, hold: Millis, cut: (ReplicaId, Tenths)) -> Scen
     fault: Fault { replica: 0, misconduct: :stall(50ms + hold * 1ms), from: stop },
     conditions: Conditions { delay: each(5ms, 100ms), outages: [outage] },
     length: stop,
-    listed_orders: orders.map(((at, station, action)) => {
-      ListedOrder { at: at * 100ms, station, action }
-    }),
+    listed_orders: listed(orders),
   }
 }
 
@@ -512,15 +517,12 @@ test "an order makes the batch that's due at the same moment, whatever came just
 
 // This looks in the ledgers for itself, at the moment that each order's deadline passes.
 test "an order is on time just if an honest replica's ledger has it by its deadline" (
-  seed: u32,
-  conduct: Conduct,
-  replica: ReplicaId,
+  trouble: Trouble,
   orders: Orders,
-  readings: Readings,
   allowed: Millis,
 ) {
   deadline = (allowed + 1) * 1ms
-  var world = World.new(site_scenario(conduct, replica, orders, readings, seed))
+  var world = World.new(site_scenario(trouble, listed(orders), :measured))
   var late = List<(Station, Int)>(), counts = [0; 4]
   for (tenth, station, _) in orders.sorted_by(order => order.0) {
     world.run_until(tenth * 100ms + deadline)
@@ -543,27 +545,9 @@ test "an order is on time just if an honest replica's ledger has it by its deadl
   }
 }
 
-// There are few moments to choose from, so that orders are often proposed together.
-type Burst = Int where 0 <= it <= 3
-type MarkedOrders = List<(Burst, Station, Action, Bool)> where 1 <= it.size <= 16
-
-fn marked_scenario(
-  conduct: Conduct,
-  replica: ReplicaId,
-  orders: MarkedOrders,
-  readings: Readings,
-  seed: Int,
-) -> Scenario {
-  Scenario {
-    policy: each(Policy.measured, :capped(10ms), :fixed(1s)),
-    fault: Fault { replica, misconduct: conduct.misconduct(), from: 500ms },
-    conditions: Conditions { links: links_from(readings), loss: each(0, 20) },
-    length: 1s,
-    listed_orders: orders.map(((burst, station, action, is_urgent)) => {
-      ListedOrder { at: burst * 300ms, station, action, is_urgent }
-    }),
-    seed,
-  }
+fn each_marked_scenario(trouble: Trouble, orders: MarkedOrders) -> Scenario {
+  policy = each(Policy.measured, :capped(10ms), :fixed(1s))
+  site_scenario(trouble, listed_in_bursts(orders), policy, loss: each(0, 20))
 }
 
 fn Scenario.unmarked(self) -> Scenario {
@@ -574,16 +558,13 @@ fn Scenario.unmarked(self) -> Scenario {
 }
 
 test "marking orders as urgent changes no delay, no vote and no leader" (
-  seed: u32,
-  conduct: Conduct,
-  replica: ReplicaId,
+  trouble: Trouble,
   orders: MarkedOrders,
-  readings: Readings,
 ) {
-  scenario = marked_scenario(conduct, replica, orders, readings, seed)
+  scenario = each_marked_scenario(trouble, orders)
   marked = run(scenario)
   plain = run(scenario.unmarked())
-  expect_complete(marked, faulty: replica)
+  expect_complete(marked, trouble.faulty)
   expect marked.replacements == plain.replacements
   expect marked.service.map(service => (service.issue_times(), service.delays))
     == plain.service.map(service => (service.issue_times(), service.delays))
@@ -622,13 +603,10 @@ fn is_finished(world: World) -> Bool {
 }
 
 test "every leader puts the urgent orders first, even a faulty one" (
-  seed: u32,
-  conduct: Conduct,
-  replica: ReplicaId,
+  trouble: Trouble,
   orders: MarkedOrders,
-  readings: Readings,
 ) {
-  var world = World.new(marked_scenario(conduct, replica, orders, readings, seed))
+  var world = World.new(each_marked_scenario(trouble, orders))
   var seen = Set<Order>()
   world.run_until(grace_period - 1us, is_done: is_finished, intercept: event => {
     if event is :input(_, :message(_, :proposal(_, blocks))) {
