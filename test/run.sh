@@ -38,3 +38,6 @@ simulate frame --delay 300ms --timeout 5s --duration 10m --ceiling 100ms
 
 expect_exit 2 "$PROGRAM" stall --loss 101 2> out
 expect_text '--loss'
+
+# Exit code 3 is only for a report that's lost.
+if [ -w /dev/full ]; then expect_exit 101 "$PROGRAM" --help > /dev/full 2> out; fi
